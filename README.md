@@ -1,0 +1,3 @@
+# Wheat Tempering Register Server
+
+A Modbus TCP server for a flour mill's wheat moisture reading and water dosing setpoints.

@@ -1,0 +1,104 @@
+// These tests run the real main on a simulated network and clock.
+import server/scenarios { checkpoint, send_sigterm, wait, write_bytes }
+import ./wire { hex }
+
+with scenarios
+
+fn with_server(scenario: fn()) {
+  scenarios.run(main, settings: ["--listen", "127.0.0.1:8090"], scenario)
+}
+
+// Sends bytes on the named connection, which stays open, and returns what arrives within a second.
+fn send(connection: Str, bytes: [u8]) -> List<u8> {
+  copy write_bytes(connection, bytes, 1s).bytes()
+}
+
+fn is_closed(connection: Str) -> Bool { write_bytes(connection, [], 1s).is_closed() }
+
+// ## Frames
+
+test "a reply has its request's transaction ID and unit ID" {
+  with_server(() => {
+    expect send("panel", hex("abcd 0000 0002 11 07")) == hex("abcd 0000 0003 11 87 01")
+    expect send("panel", hex("0000 0000 0002 00 07")) == hex("0000 0000 0003 00 87 01")
+    expect send("panel", hex("ffff 0000 0002 ff 07")) == hex("ffff 0000 0003 ff 87 01")
+  })
+}
+
+test "a first frame is answered even if it begins as another protocol's does" {
+  with_server(() => {
+    transaction = each("1603", "0001", "0003", "4745")  // TLS, STUN, TURN and the "GE" of GET
+    expect send("panel", hex("{transaction} 0000 0006 01 01 0000 0001"))
+      == hex("{transaction} 0000 0003 01 81 01")
+  })
+}
+
+test "a frame may arrive in pieces" {
+  with_server(() => {
+    request = hex("0001 0000 0006 01 01 0000 0001")
+    split = each(1..12)
+    expect send("panel", request[..split]) == []
+    expect send("panel", request[split..]) == hex("0001 0000 0003 01 81 01")
+  })
+}
+
+test "frames that arrive together are answered in order" {
+  with_server(() => {
+    expect send("panel", hex("0001 0000 0002 01 07  0002 0000 0002 01 11"))
+      == hex("0001 0000 0003 01 87 01  0002 0000 0003 01 91 01")
+  })
+}
+
+test "the longest frame is answered" {
+  with_server(() => {
+    expect send("panel", hex("0001 0000 0106 01 41") + List.filled(260, u8(0)))
+      == hex("0001 0000 0003 01 c1 01")
+  })
+}
+
+test "a header that isn't Modbus closes the connection, once the frames before it are answered" {
+  with_server(() => {
+    header =
+      each("0002 0001 0002 01", "0002 0000 0000 01", "0002 0000 0001 01", "0002 0000 0107 01")
+    frame = "0001 0000 0002 01 07"
+    reply = write_bytes("panel", hex("{frame} {header} {frame}"), 1s)
+    expect reply.bytes() == hex("0001 0000 0003 01 87 01")
+    expect reply.is_closed()
+  })
+}
+
+test "a web browser gets no reply" {
+  with_server(() => {
+    reply =
+      write_bytes("browser", "POST / HTTP/1.1\r\n\r\n".bytes + hex("0001 0000 0002 01 07"), 1s)
+    expect reply.bytes() == []
+    expect reply.is_closed()
+  })
+}
+
+// ## Connections
+
+test "a panel may be silent for minutes between requests, but not in the middle of one" {
+  with_server(() => {
+    request = hex("0001 0000 0002 01 07")
+    expect send("quiet", request) != []
+    expect send("stalled", request[..7]) == []
+
+    wait(11s)
+    expect is_closed("stalled")
+    wait(9m)
+    expect not is_closed("quiet")
+    wait(1m)
+    expect is_closed("quiet")
+  })
+}
+
+test "a shutdown doesn't wait for an idle panel" {
+  with_server(() => {
+    expect send("panel", hex("0001 0000 0002 01 07")) != []
+    since = checkpoint()
+    send_sigterm()
+    expect since.exit_codes() == [0]
+    expect checkpoint().at - since.at < 1000
+  })
+}
