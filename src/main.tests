@@ -76,6 +76,29 @@ test "a web browser gets no reply" {
   })
 }
 
+// ## Registers
+
+// Sends a request in a frame, and returns what's in the reply's frame.
+fn ask(connection: Str, request: Str) -> List<u8> {
+  length = hex(request).size + 1
+  reply = send(connection, hex("0001 0000 {length.hex(4)} 01 {request}"))
+  expect reply.starts_with(hex("0001 0000 {(reply.size - 6).hex(4)} 01"))
+  reply[7..]
+}
+
+test "the moisture changes as time passes" {
+  with_server(() => {
+    earlier = ask("panel", "04 0000 0002")
+    wait(5s)
+    later = ask("panel", "04 0000 0002")
+    expect earlier != later
+    for reply in [earlier, later] {
+      expect reply.starts_with(hex("04 04"))
+      expect reply.be32(2) is some(moisture) and 110_000 <= moisture <= 130_000
+    }
+  })
+}
+
 // ## Connections
 
 test "a panel may be silent for minutes between requests, but not in the middle of one" {

@@ -3,9 +3,44 @@ must not panic
 
 import ./frame { Pdu }
 
+// The most registers that Modbus lets one request read.
+const max_read_count = 125
+
 // Why a request was refused.
-pub table Exception | code: u8 {
-  illegal_function  | 1
+pub table Exception    | code: u8 {
+  illegal_function     | 1
+  illegal_data_address | 2
+  illegal_data_value   | 3
+}
+
+// A run of adjacent registers.
+pub data Span { start: u16, count: u16 }
+
+pub type Request = read_input(Span)
+
+// Checks a request's function and then its form. Modbus puts both before any check of addresses.
+pub fn parse_request(pdu: Pdu) -> Request fails Exception {
+  match pdu[0] {
+    0x04 => :read_input(parse_read(pdu))
+    else => fail Exception.illegal_function
+  }
+}
+
+fn parse_read(pdu: Pdu) -> Span fails Exception {
+  span = Span { start: word_at(pdu, 1), count: word_at(pdu, 3) }
+  if pdu.size != 5 or not (1 <= span.count <= max_read_count) { fail Exception.illegal_data_value }
+  span
+}
+
+// Modbus counts a request of the wrong length as an illegal data value.
+fn word_at(pdu: Pdu, at: Size) -> u16 fails Exception {
+  pdu.be16(at) else fail Exception.illegal_data_value
+}
+
+pub fn read_reply(function: u8, contents: [u8]) -> Pdu {
+  require contents.size <= 2 * max_read_count
+
+  concat([[function, u8(contents.size)], contents])
 }
 
 pub fn exception_reply(function: u8, exception: Exception) -> Pdu {

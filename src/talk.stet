@@ -3,7 +3,8 @@ import net
 import tasks
 import server/listener
 import ./frame
-import ./modbus
+import ./moisture
+import ./registers
 
 pub const options: listener.Options = listener.Options {
   idle_timeout: 10m,  // A panel keeps its connection open between polls.
@@ -20,7 +21,8 @@ pub fn handle_connection(edit connection: listener.Connection) {
     // After a bad header there's no telling where the next frame starts, so the connection ends.
     header = frame.parse_header(connection.read_exact(frame.header_size)) else return
     request = connection.read_exact(header.pdu_size)
-    connection.send(header.reply(modbus.exception_reply(request[0], :illegal_function)))
+    reply = registers.answer(moisture.reading_at(Clock.now()), request)
+    connection.send(header.reply(reply))
   }
 }
 
