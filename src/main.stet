@@ -4,24 +4,51 @@ import cli
 import net
 import tasks
 import server/listener
-import ./talk
+import ./mill { Limits, Mill, Setpoints }
+import ./talk { Device, Shared }
+import ./units { LitersPerHour, Percent }
 
 // Serves a flour mill's wheat moisture and tempering setpoints over Modbus TCP.
 data Options is cli.Cli {
-  listen: net.Address,  // where control panels connect
+  listen: net.Address,           // where control panels connect
+  min_target: Percent,           // the lowest target moisture allowed, in percent
+  max_target: Percent,           // the highest target moisture allowed
+  start_target: Percent?,        // the target moisture to start with (the lowest by default)
+  min_dosing: LitersPerHour,     // the lowest dosing rate allowed, in liters an hour
+  max_dosing: LitersPerHour,     // the highest dosing rate allowed
+  start_dosing: LitersPerHour?,  // the dosing rate to start with (the lowest by default)
+}
+  where min_target <= max_target, "--min-target is above --max-target",
+    min_dosing <= max_dosing, "--min-dosing is above --max-dosing"
+
+fn Options.mill(self) -> Mill {
+  limits = Limits {
+    min: Setpoints { target_moisture: @min_target, dosing_rate: @min_dosing },
+    max: Setpoints { target_moisture: @max_target, dosing_rate: @max_dosing },
+  }
+
+  start = Setpoints {
+    target_moisture: @start_target else @min_target,
+    dosing_rate: @start_dosing else @min_dosing,
+  }
+
+  Mill.of(limits, start)
+    else fail cli.invalid("tempering", "--start-target or --start-dosing is outside its limits")
 }
 
 // The exit code is 2 for a bad option, and 1 for any other failure.
 fn main() {
   options = cli.read<Options>("tempering")
   address = options.listen
-  has_listened = listener.serve(
-    address.host,
-    address.port,
-    talk.options,
-    port => Console.line("listening on {address.line_with_port(port)}"),
-    connection => talk.handle_connection(edit connection),
-    talk.send_goodbye,
-  )
-  if not has_listened { tasks.quit(1) }
+  with Shared = Device { mill: options.mill() } {
+    has_listened = listener.serve(
+      address.host,
+      address.port,
+      talk.options,
+      port => Console.line("listening on {address.line_with_port(port)}"),
+      connection => talk.handle_connection(edit connection),
+      talk.send_goodbye,
+    )
+    if not has_listened { tasks.quit(1) }
+  }
 }

@@ -1,11 +1,15 @@
 // These tests run the real main on a simulated network and clock.
-import server/scenarios { checkpoint, send_sigterm, wait, write_bytes }
+import server/scenarios { checkpoint, run_command, send_sigterm, start, wait, write_bytes }
 import ./wire { hex }
 
 with scenarios
 
+const listen = "--listen 127.0.0.1:8090"
+const limits = "--min-target 14 --max-target 18 --min-dosing 50 --max-dosing 1200"
+
 fn with_server(scenario: fn()) {
-  scenarios.run(main, settings: ["--listen", "127.0.0.1:8090"], scenario)
+  arguments = "{listen} {limits} --start-target 16 --start-dosing 450"
+  scenarios.run(main, settings: arguments.words().list(), scenario)
 }
 
 // Sends bytes on the named connection, which stays open, and returns what arrives within a second.
@@ -95,6 +99,36 @@ test "the moisture changes as time passes" {
     for reply in [earlier, later] {
       expect reply.starts_with(hex("04 04"))
       expect reply.be32(2) is some(moisture) and 110_000 <= moisture <= 130_000
+    }
+  })
+}
+
+// ## Options
+
+test "the setpoints start at the configured values, or else at their lowest" {
+  with_server(() => {
+    expect ask("first", "03 0000 0004") == hex("03 08 0002 7100 0006 ddd0")
+    start("{listen} {limits}".words().map(word => Text(word)))
+    expect ask("second", "03 0000 0004") == hex("03 08 0002 22e0 0000 c350")
+  })
+}
+
+test "the server doesn't start with options that are missing or can't be met" {
+  scenarios.run(main, autostart: false, () => {
+    for (arguments, culprit) in [
+      ("--min-target 14 --max-target 18 --min-dosing 50", "--max-dosing"),
+      ("--min-target 19 --max-target 18 --min-dosing 50 --max-dosing 60", "--min-target"),
+      ("--min-target 14 --max-target 18 --min-dosing 61 --max-dosing 60", "--min-dosing"),
+      ("--min-target 14 --max-target 101 --min-dosing 50 --max-dosing 60", "--max-target"),
+      ("--min-target 14 --max-target 18 --min-dosing -1 --max-dosing 60", "--min-dosing"),
+      ("--min-target 14 --max-target 18 --min-dosing 0 --max-dosing 4294967.296", "--max-dosing"),
+      ("{limits} --start-target 16.00001", "--start-target"),
+      ("{limits} --start-target 13.9999", "--start-target"),
+      ("{limits} --start-dosing 1200.001", "--start-dosing"),
+    ] {
+      outcome = run_command("{listen} {arguments}")
+      expect outcome.exit_code == 2
+      expect outcome.stderr.contains(culprit)
     }
   })
 }

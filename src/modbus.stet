@@ -16,11 +16,12 @@ pub table Exception    | code: u8 {
 // A run of adjacent registers.
 pub data Span { start: u16, count: u16 }
 
-pub type Request = read_input(Span)
+pub type Request = read_holding(Span) | read_input(Span)
 
 // Checks a request's function and then its form. Modbus puts both before any check of addresses.
 pub fn parse_request(pdu: Pdu) -> Request fails Exception {
   match pdu[0] {
+    0x03 => :read_holding(parse_read(pdu))
     0x04 => :read_input(parse_read(pdu))
     else => fail Exception.illegal_function
   }

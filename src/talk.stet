@@ -2,9 +2,22 @@
 import net
 import tasks
 import server/listener
-import ./frame
+import ./frame { Pdu }
+import ./mill { Mill }
 import ./moisture
 import ./registers
+import ./units { Percent }
+
+// All connections share one mill. Each request is a single call, and no other task runs during a
+// call, so nobody sees a write half done. `must not panic` in the modules behind it keeps a call
+// from stopping partway.
+pub shared port Shared = Device { answer }
+
+pub data Device { mill: Mill }
+
+fn Device.answer(self, moisture: Percent, request: Pdu) -> Pdu {
+  registers.answer(@mill, moisture, request)
+}
 
 pub const options: listener.Options = listener.Options {
   idle_timeout: 10m,  // A panel keeps its connection open between polls.
@@ -21,7 +34,7 @@ pub fn handle_connection(edit connection: listener.Connection) {
     // After a bad header there's no telling where the next frame starts, so the connection ends.
     header = frame.parse_header(connection.read_exact(frame.header_size)) else return
     request = connection.read_exact(header.pdu_size)
-    reply = registers.answer(moisture.reading_at(Clock.now()), request)
+    reply = Shared.answer(moisture.reading_at(Clock.now()), request)
     connection.send(header.reply(reply))
   }
 }

@@ -1,0 +1,24 @@
+// The setpoints and their limits. Other modules can't write either.
+must not panic
+
+import ./units { LitersPerHour, Percent }
+
+pub data Setpoints { target_moisture: Percent, dosing_rate: LitersPerHour }
+
+// Both ends are allowed.
+pub data Limits { min: Setpoints, max: Setpoints }
+
+fn Limits.allow(self, setpoints: Setpoints) -> Bool {
+  @min.target_moisture <= setpoints.target_moisture <= @max.target_moisture
+    and @min.dosing_rate <= setpoints.dosing_rate <= @max.dosing_rate
+}
+
+pub type Mill { pub readonly limits: Limits, pub readonly setpoints: Setpoints }
+  // **Limits.** A setpoint is never outside the limits that the mill configured.
+  claim @limits.min.target_moisture <= @setpoints.target_moisture <= @limits.max.target_moisture
+  claim @limits.min.dosing_rate <= @setpoints.dosing_rate <= @limits.max.dosing_rate
+
+// Returns none if a setpoint is outside its limits.
+pub fn Mill.of(limits: Limits, setpoints: Setpoints) -> Mill? {
+  if limits.allow(setpoints) { Mill { limits, setpoints } } else { none }
+}
