@@ -1,5 +1,6 @@
 // These tests run the real main on a simulated network and clock.
-import server/scenarios { checkpoint, run_command, send_sigterm, start, wait, write_bytes }
+import tasks
+import server/scenarios { checkpoint, close, run_command, send_sigterm, start, wait, write_bytes }
 import ./wire { hex }
 
 with scenarios
@@ -100,6 +101,73 @@ test "the moisture changes as time passes" {
       expect reply.starts_with(hex("04 04"))
       expect reply.be32(2) is some(moisture) and 110_000 <= moisture <= 130_000
     }
+  })
+}
+
+test "a write is seen by other panels, until the server restarts" {
+  with_server(() => {
+    expect ask("writer", "10 0000 0004 08 0002 8488 0007 a121") == hex("10 0000 0004")
+    expect ask("reader", "03 0000 0004") == hex("03 08 0002 8488 0007 a121")
+    start([])
+    expect ask("later", "03 0000 0004") == hex("03 08 0002 7100 0006 ddd0")
+  })
+}
+
+test "a target over 100% is refused, and the server carries on" {
+  with_server(() => {
+    expect ask("panel", "10 0000 0002 04 ffff ffff") == hex("90 03")
+    expect ask("panel", "03 0000 0002") == hex("03 04 0002 7100")
+  })
+}
+
+test "the configured limits apply, and a refusal leaves the connection open" {
+  with_server(() => {
+    for bad in [
+      "0000 0002 04 0002 22df",
+      "0000 0002 04 0002 bf21",
+      "0002 0002 04 0000 c34f",
+      "0002 0002 04 0012 4f81",
+    ] {
+      expect ask("panel", "10 {bad}") == hex("90 03")
+    }
+
+    for good in ["0002 22e0 0012 4f80", "0002 bf20 0000 c350"] {
+      expect ask("panel", "10 0000 0004 08 {good}") == hex("10 0000 0004")
+    }
+  })
+}
+
+test "a write that only partly arrives changes nothing" {
+  with_server(() => {
+    expect send("writer", hex("0001 0000 000f 01 10 0000 0004 08 0002 8488 0007")) == []
+    expect ask("reader", "03 0000 0004") == hex("03 08 0002 7100 0006 ddd0")
+    close("writer")
+    expect ask("reader", "03 0000 0004") == hex("03 08 0002 7100 0006 ddd0")
+  })
+}
+
+// `simulate` runs each of these two many times, with the server's tasks in other orders.
+test "while panels write, a reader sees all of one write and nothing of another" {
+  with_server(() => {
+    writes = ["0002 22e0 0000 ffff", "0002 bf20 0001 0000"]
+    replies = simulate(only: [], () => tasks.map_index(4, i => {
+      ask("panel-{i}", if i < 2 { "10 0000 0004 08 {writes[i]}" } else { "03 0000 0004" })
+    }))
+
+    written = writes.map(contents => hex("03 08 {contents}"))
+    expect replies[..2].all(reply => reply == hex("10 0000 0004"))
+    expect replies[2..].all(
+      reply => written.has(reply) or reply == hex("03 08 0002 7100 0006 ddd0")
+    )
+    expect written.has(ask("reader", "03 0000 0004"))
+  })
+}
+
+test "when two panels each write a different setpoint at once, both are kept" {
+  with_server(() => {
+    writes = ["10 0000 0002 04 0002 8488", "10 0002 0002 04 0007 a121"]
+    _ = simulate(only: [], () => tasks.map_index(2, i => ask("panel-{i}", writes[i])))
+    expect ask("reader", "03 0000 0004") == hex("03 08 0002 8488 0007 a121")
   })
 }
 

@@ -1,4 +1,4 @@
-// The setpoints and their limits. Other modules can't write either.
+// The setpoints and their limits. Other modules can change the setpoints only through `change`.
 must not panic
 
 import ./units { LitersPerHour, Percent }
@@ -21,4 +21,11 @@ pub type Mill { pub readonly limits: Limits, pub readonly setpoints: Setpoints }
 // Returns none if a setpoint is outside its limits.
 pub fn Mill.of(limits: Limits, setpoints: Setpoints) -> Mill? {
   if limits.allow(setpoints) { Mill { limits, setpoints } } else { none }
+}
+
+// Changes both setpoints, or returns false and changes neither.
+pub fn Mill.change(edit self, setpoints: Setpoints) -> Bool {
+  if not @limits.allow(setpoints) { return false }
+  @setpoints = setpoints
+  true
 }

@@ -3,8 +3,9 @@ must not panic
 
 import ./frame { Pdu }
 
-// The most registers that Modbus lets one request read.
+// The most registers that Modbus lets one request read or write.
 const max_read_count = 125
+const max_write_count = 123
 
 // Why a request was refused.
 pub table Exception    | code: u8 {
@@ -16,13 +17,18 @@ pub table Exception    | code: u8 {
 // A run of adjacent registers.
 pub data Span { start: u16, count: u16 }
 
-pub type Request = read_holding(Span) | read_input(Span)
+// The contents have two bytes for each register, high byte first.
+pub data Write { span: Span, contents: List<u8> } where contents.size == 2 * Int(span.count)
+
+pub type Request = read_holding(Span) | read_input(Span) | write(Write)
 
 // Checks a request's function and then its form. Modbus puts both before any check of addresses.
 pub fn parse_request(pdu: Pdu) -> Request fails Exception {
   match pdu[0] {
     0x03 => :read_holding(parse_read(pdu))
     0x04 => :read_input(parse_read(pdu))
+    0x06 => :write(parse_single_write(pdu))
+    0x10 => :write(parse_multiple_write(pdu))
     else => fail Exception.illegal_function
   }
 }
@@ -31,6 +37,20 @@ fn parse_read(pdu: Pdu) -> Span fails Exception {
   span = Span { start: word_at(pdu, 1), count: word_at(pdu, 3) }
   if pdu.size != 5 or not (1 <= span.count <= max_read_count) { fail Exception.illegal_data_value }
   span
+}
+
+fn parse_single_write(pdu: Pdu) -> Write fails Exception {
+  if pdu.size != 5 { fail Exception.illegal_data_value }
+  Write { span: Span { start: word_at(pdu, 1), count: 1 }, contents: pdu[3..] }
+}
+
+fn parse_multiple_write(pdu: Pdu) -> Write fails Exception {
+  span = Span { start: word_at(pdu, 1), count: word_at(pdu, 3) }
+  if not (1 <= span.count <= max_write_count) { fail Exception.illegal_data_value }
+
+  byte_count = 2 * Int(span.count)
+  if pdu.size != 6 + byte_count or pdu[5] != byte_count { fail Exception.illegal_data_value }
+  Write { span, contents: pdu[6..] }
 }
 
 // Modbus counts a request of the wrong length as an illegal data value.
@@ -43,6 +63,9 @@ pub fn read_reply(function: u8, contents: [u8]) -> Pdu {
 
   concat([[function, u8(contents.size)], contents])
 }
+
+// Either kind of write is confirmed by repeating the start of its request.
+pub fn write_reply(request: Pdu) -> Pdu { request.first_items(5) }
 
 pub fn exception_reply(function: u8, exception: Exception) -> Pdu {
   [function | 0x80, exception.code]

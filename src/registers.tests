@@ -13,14 +13,25 @@ fn new_mill() -> Mill {
     else panic("those are within the limits")
 }
 
-// Asks a new mill, whose wheat has a moisture of 12.3456%.
-fn ask(request: Str) -> List<u8> { answer(new_mill(), 12.3456, hex(request)) }
+// Returns a new mill's reply, and its setpoints afterward. Its wheat has a moisture of 12.3456%.
+fn outcome_of(request: Str) -> (List<u8>, Setpoints) {
+  var mill = new_mill()
+  reply = answer(edit mill, 12.3456, hex(request))
+  (reply, mill.setpoints)
+}
+
+// Returns the reply to a request that mustn't change anything.
+fn ask(request: Str) -> List<u8> {
+  (reply, setpoints) = outcome_of(request)
+  expect setpoints == new_mill().setpoints
+  reply
+}
 
 // ## Functions
 
 test "every other function is illegal" {
   for function in 0..=255 {
-    if function is 3 | 4 { continue }
+    if function is 3 | 4 | 6 | 16 { continue }
     refusal = hex("{(function | 0x80).hex(2)} 01")
     expect ask(function.hex(2)) == refusal
     expect ask("{function.hex(2)} 0000 0002") == refusal
@@ -58,4 +69,77 @@ test "a read's count and length are checked before its address" {
   rest = each("0000 0000", "0000 007e", "ffff ffff", "", "0000 00", "0000 0002 00")
   expect ask("03 {rest}") == hex("83 03")
   expect ask("04 {rest}") == hex("84 03")
+}
+
+// ## Writes
+
+test "a write changes the setpoints that it covers, and no other" {
+  expect outcome_of("10 0000 0002 04 0002 8488")
+    == (hex("10 0000 0002"), Setpoints { target_moisture: 16.5, dosing_rate: 450 })
+  expect outcome_of("10 0002 0002 04 0007 a121")
+    == (hex("10 0002 0002"), Setpoints { target_moisture: 16, dosing_rate: 500.001 })
+  expect outcome_of("10 0000 0004 08 0002 8488 0007 a121")
+    == (hex("10 0000 0004"), Setpoints { target_moisture: 16.5, dosing_rate: 500.001 })
+}
+
+test "a setpoint may be exactly at a limit" {
+  expect outcome_of("10 0000 0004 08 0002 22e0 0012 4f80").1
+    == Setpoints { target_moisture: 14, dosing_rate: 1_200 }
+  expect outcome_of("10 0000 0004 08 0002 bf20 0000 c350").1
+    == Setpoints { target_moisture: 18, dosing_rate: 50 }
+}
+
+test "a target outside its limits is an illegal value, and a good dosing rate isn't stored" {
+  target = each("0002 22df", "0002 bf21", "0000 0000", "000f 4241", "ffff ffff", "7100 0002")
+  expect ask("10 0000 0002 04 {target}") == hex("90 03")
+  expect ask("10 0000 0004 08 {target} 0007 a121") == hex("90 03")
+}
+
+test "a dosing rate outside its limits is an illegal value, and a good target isn't stored" {
+  rate = each("0000 c34f", "0012 4f81", "0000 0000", "8006 ddd0", "ffff ffff", "ddd0 0006")
+  expect ask("10 0002 0002 04 {rate}") == hex("90 03")
+  expect ask("10 0000 0004 08 0002 8488 {rate}") == hex("90 03")
+}
+
+test "a write of a single register is an illegal address, even if it would change nothing" {
+  register = each("0000 0002", "0001 7100", "0001 7101", "0002 0006", "0003 ddd1", "0004 0000")
+  expect ask("06 {register}") == hex("86 02")
+}
+
+test "a write that splits a value is an illegal address, though its result is within the limits" {
+  write = each(
+    "0001 0001 02 8488",
+    "0002 0001 02 0007",
+    "0001 0002 04 8488 0007",
+    "0000 0003 06 0002 8488 0007",
+    "0001 0003 06 8488 0007 a121",
+  )
+  expect ask("10 {write}") == hex("90 02")
+}
+
+test "a write's address is checked before its values" {
+  for start in [0, 1, 2, 3, 4, 5, 0x8000, 0xfffe, 0xffff] {
+    for count in 1..=123 {
+      code = if (start, count) is (0, 2) | (2, 2) | (0, 4) { "03" } else { "02" }
+      request = "10 {start.hex(4)} {count.hex(4)} {(2 * count).hex(2)} {"ffff".repeat(count)}"
+      expect ask(request) == hex("90 {code}")
+    }
+  }
+}
+
+test "a write's count and length are checked before its address" {
+  start = each("0000", "0001")
+  for rest in [
+    "",
+    "0000 00",
+    "0002",
+    "0002 04 0002 84",
+    "0002 04 0002 8488 00",
+    "0002 02 0002 8488",
+  ] {
+    expect ask("10 {start} {rest}") == hex("90 03")
+  }
+
+  expect ask("10 {start} 007c f8 {"0002".repeat(124)}") == hex("90 03")
+  for rest in ["", "00", "0002 00"] { expect ask("06 {start} {rest}") == hex("86 03") }
 }

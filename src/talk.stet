@@ -15,8 +15,8 @@ pub shared port Shared = Device { answer }
 
 pub data Device { mill: Mill }
 
-fn Device.answer(self, moisture: Percent, request: Pdu) -> Pdu {
-  registers.answer(@mill, moisture, request)
+fn Device.answer(edit self, moisture: Percent, request: Pdu) -> Pdu {
+  registers.answer(edit @mill, moisture, request)
 }
 
 pub const options: listener.Options = listener.Options {
