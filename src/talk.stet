@@ -1,4 +1,6 @@
 // Handles one connection: it reads each frame, and sends the reply.
+must not panic
+
 import net
 import tasks
 import server/listener
