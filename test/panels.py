@@ -1,0 +1,95 @@
+#!/usr/bin/env python3
+"""Runs the built server against many control panels at once, on real sockets."""
+import os
+import socket
+import struct
+import subprocess
+from concurrent.futures import ThreadPoolExecutor
+
+PORT = int(os.environ["PORT"])
+OPTIONS = "--min-target 0 --max-target 100 --min-dosing 0 --max-dosing 4294967.295".split()
+PANELS = 32
+ROUNDS = 500
+READ_SETPOINTS = struct.pack(">BHH", 3, 0, 4)
+
+
+def frame(transaction, pdu):
+    return struct.pack(">HHHB", transaction, 0, len(pdu) + 1, 1) + pdu
+
+
+def write_setpoints(target, dosing):
+    return struct.pack(">BHHBII", 16, 0, 4, 8, target, dosing)
+
+
+class Panel:
+    def __init__(self):
+        self.socket = socket.create_connection(("127.0.0.1", PORT), timeout=30)
+        self.input = self.socket.makefile("rb")
+
+    def receive(self, transaction):
+        *ids, length, unit = struct.unpack(">HHHB", self.input.read(7))
+        assert (ids, unit) == ([transaction, 0], 1)
+        return self.input.read(length - 1)
+
+    def ask(self, pdu):
+        self.socket.sendall(frame(7, pdu))
+        return self.receive(7)
+
+
+def matching_setpoints(mark):
+    """Each word follows from the mark, so words from two different writes don't match."""
+    return (mark % 15) << 16 | mark, mark << 16 | mark
+
+
+def write_and_read(number):
+    panel = Panel()
+    for mark in range(number * ROUNDS, (number + 1) * ROUNDS):
+        assert panel.ask(write_setpoints(*matching_setpoints(mark))) == b"\x10\0\0\0\4"
+
+        # Either of these would spoil the match if any of it were stored.
+        assert panel.ask(write_setpoints(1_000_001, 1)) == b"\x90\3"
+        assert panel.ask(struct.pack(">BHH", 6, mark % 4, 1)) == b"\x86\2"
+
+        function, size, target, dosing = struct.unpack(">BBII", panel.ask(READ_SETPOINTS))
+        assert (function, size) == (3, 8)
+        assert (target, dosing) == matching_setpoints(dosing & 0xFFFF), (target, dosing)
+
+
+def check_panels_at_once():
+    with ThreadPoolExecutor(PANELS) as pool:
+        list(pool.map(write_and_read, range(PANELS)))
+
+
+def check_largest_values():
+    panel = Panel()
+    assert panel.ask(write_setpoints(1_000_000, 0xFFFF_FFFF)) == b"\x10\0\0\0\4"
+    assert panel.ask(READ_SETPOINTS) == struct.pack(">BBII", 3, 8, 1_000_000, 0xFFFF_FFFF)
+
+
+def check_largest_requests_in_a_stream():
+    """Sends one under each transaction ID, without waiting for the replies."""
+    panel = Panel()
+    largest = struct.pack(">BHHB", 16, 0, 123, 246) + bytes(246)
+    stream = b"".join(frame(transaction, largest) for transaction in range(1 << 16))
+    with ThreadPoolExecutor(1) as pool:
+        sending = pool.submit(panel.socket.sendall, stream)
+        for transaction in range(1 << 16):
+            assert panel.receive(transaction) == b"\x90\2"
+        sending.result()
+
+
+def main():
+    command = [os.environ["PROGRAM"], "--listen", f"127.0.0.1:{PORT}", *OPTIONS]
+    server = subprocess.Popen(command, stdout=subprocess.PIPE, text=True)
+    try:
+        assert server.stdout.readline() == f"listening on 127.0.0.1:{PORT}\n"
+        check_panels_at_once()
+        check_largest_values()
+        check_largest_requests_in_a_stream()
+        server.terminate()
+        assert server.wait(timeout=10) == 0
+    finally:
+        server.kill()
+
+
+main()
