@@ -11,13 +11,14 @@ import ./registers
 import ./units { Percent }
 
 // All connections share one mill. Each request is a single call, and no other task runs during a
-// call, so nobody sees a write half done. `must not panic` in the modules behind it keeps a call
-// from stopping partway.
+// call, so nobody sees a write half done.
 pub shared port Shared = Device { answer }
 
 pub data Device { mill: Mill }
 
 fn Device.answer(edit self, moisture: Percent, request: Pdu) -> Pdu {
+  claim never panics  // A panic here would end the server for every panel.
+
   registers.answer(edit @mill, moisture, request)
 }
 
