@@ -12,3 +12,11 @@
 4. A refused request changes nothing, even if only one of its setpoints was at fault.
 5. A write of whole setpoints within the limits is accepted. It stores exactly what was sent, and leaves any other setpoint alone.
 6. Every refusal carries the fitting exception code: 01 for a function, 02 for an address and 03 for a value.
+
+## Other rules
+- The server answers to every unit ID, including 0, and repeats it in the reply.
+- A connection's requests are answered in order, and it stays open after an exception.
+- A header whose protocol ID isn't 0, or whose length isn't 2 to 262, closes the connection with no reply. That's 8 over Modbus's limit, so that a write of 124 to 127 registers gets exception 03.
+- A connection is closed after 10 minutes of silence, or if one request takes over 10 seconds to arrive. A request that only partly arrived changes nothing.
+- The moisture follows the clock alone. The setpoints don't affect it.
+- An option with more decimal places than its registers hold is refused, not rounded.
