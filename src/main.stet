@@ -5,7 +5,8 @@ import net
 import tasks
 import server/listener
 import ./mill { Limits, Mill, Setpoints }
-import ./talk { Device, Shared }
+import ./registers { Device }
+import ./talk { Shared }
 import ./units { LitersPerHour, Percent }
 
 // Serves a flour mill's wheat moisture and tempering setpoints over Modbus TCP.

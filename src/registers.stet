@@ -8,15 +8,22 @@ import ./modbus { Exception, Span, Write }
 import ./rules { value_at }
 import ./units { LitersPerHour, Percent }
 
-// Carries out a request, and returns its reply or its refusal.
-pub fn answer(edit mill: Mill, moisture: Percent, request: Pdu) -> Pdu {
-  spec code = rules.exception_code(old mill, request)
-  spec target = old mill.setpoints.target_moisture.units
-  spec dosing = old mill.setpoints.dosing_rate.units
+// The state that all connections share.
+pub data Device { mill: Mill }
+
+// Carries out a request, and returns its reply or its refusal. Connections call this with nothing
+// in between, so these claims are about all that a panel can do to the mill.
+pub fn Device.answer(edit self, moisture: Percent, request: Pdu) -> Pdu {
+  spec code = rules.exception_code(old @mill, request)
+  spec target = old @mill.setpoints.target_moisture.units
+  spec dosing = old @mill.setpoints.dosing_rate.units
 
   // **Refusals.** A request that deserves an exception gets the fitting one, and changes nothing.
   claim if code != 0 {
-    result.size == 2 and result[0] == (request[0] | 0x80) and result[1] == code and mill == old mill
+    result.size == 2
+      and result[0] == (request[0] | 0x80)
+      and result[1] == code
+      and @mill == old @mill
   }
 
   // **Reads.** Any other read gets whole values as they are now.
@@ -33,20 +40,22 @@ pub fn answer(edit mill: Mill, moisture: Percent, request: Pdu) -> Pdu {
   // **Writes.** Any other write is confirmed, and stores exactly what was sent.
   claim if code == 0 and request[0] == 16 {
     result == request[..5]
-      and mill.setpoints.target_moisture.units == rules.target_after(old mill, request)
-      and mill.setpoints.dosing_rate.units == rules.dosing_after(old mill, request)
+      and @mill.setpoints.target_moisture.units == rules.target_after(old @mill, request)
+      and @mill.setpoints.dosing_rate.units == rules.dosing_after(old @mill, request)
   }
 
   // **Harm.** Whatever a client sends, it can't move the limits, change a setpoint without being
   // told so, or leave one with a value that nobody sent whole.
-  claim mill.limits == old mill.limits
-  claim mill == old mill or (request[0] == 16 and result[0] == 16)
-  claim mill.setpoints.target_moisture.units == target
-    or rules.carries(request, mill.setpoints.target_moisture.units)
-  claim mill.setpoints.dosing_rate.units == dosing
-    or rules.carries(request, mill.setpoints.dosing_rate.units)
+  claim @mill.limits == old @mill.limits
+  claim @mill == old @mill or (request[0] == 16 and result[0] == 16)
+  claim @mill.setpoints.target_moisture.units == target
+    or rules.carries(request, @mill.setpoints.target_moisture.units)
+  claim @mill.setpoints.dosing_rate.units == dosing
+    or rules.carries(request, @mill.setpoints.dosing_rate.units)
 
-  carry_out(edit mill, moisture, request) catch exception {
+  claim never panics  // A panic here would end the server for every panel.
+
+  carry_out(edit @mill, moisture, request) catch exception {
     modbus.exception_reply(request[0], exception)
   }
 }

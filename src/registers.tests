@@ -15,9 +15,9 @@ fn new_mill() -> Mill {
 
 // Returns a new mill's reply, and its setpoints afterward. Its wheat has a moisture of 12.3456%.
 fn outcome_of(request: Str) -> (List<u8>, Setpoints) {
-  var mill = new_mill()
-  reply = answer(edit mill, 12.3456, hex(request))
-  (reply, mill.setpoints)
+  var device = Device { mill: new_mill() }
+  reply = device.answer(12.3456, hex(request))
+  (reply, device.mill.setpoints)
 }
 
 // Returns the reply to a request that mustn't change anything.

@@ -4,23 +4,13 @@ must not panic
 import net
 import tasks
 import server/listener
-import ./frame { Pdu }
-import ./mill { Mill }
+import ./frame
 import ./moisture
-import ./registers
-import ./units { Percent }
+import ./registers { Device }
 
 // All connections share one mill. Each request is a single call, and no other task runs during a
 // call, so nobody sees a write half done.
 pub shared port Shared = Device { answer }
-
-pub data Device { mill: Mill }
-
-fn Device.answer(edit self, moisture: Percent, request: Pdu) -> Pdu {
-  claim never panics  // A panic here would end the server for every panel.
-
-  registers.answer(edit @mill, moisture, request)
-}
 
 pub const options: listener.Options = listener.Options {
   idle_timeout: 10m,  // A panel keeps its connection open between polls.
