@@ -2,6 +2,8 @@
 // a PDU. The header has a transaction ID, a protocol ID, a length and a unit ID.
 must not panic
 
+import ./rules { word_at }
+
 pub const header_size = 7
 
 // Modbus allows a PDU 253 bytes. This is the most that a write's byte count can describe, so that
@@ -16,6 +18,14 @@ pub data Header { transaction: u16, unit: u8, pdu_size: PduSize }
 
 // Returns none if the bytes aren't a Modbus header.
 pub fn parse_header(bytes: [u8]) -> Header? {
+  // **Headers.** Every Modbus header is accepted, and nothing else is.
+  claim (result is not none) == rules.starts_with_header(bytes)
+  claim if result is some(header) {
+    header.transaction == word_at(bytes, 0)
+      and header.unit == bytes[6]
+      and header_size + header.pdu_size == 6 + rules.length(bytes)
+  }
+
   protocol = try bytes.be16(2)
   if protocol != 0 { return none }
 
@@ -29,6 +39,10 @@ pub fn parse_header(bytes: [u8]) -> Header? {
 
 // Returns the frame that answers the request with this header.
 pub fn Header.reply(self, pdu: Pdu) -> List<u8> {
+  // **Replies.** A reply is one whole frame, with its request's IDs.
+  claim rules.is_frame(result) and result[7..] == pdu
+  claim word_at(result, 0) == @transaction and result[6] == @unit
+
   var bytes = List<u8>()
   bytes.put_be16(@transaction)
   bytes.put_be16(0)

@@ -1,14 +1,33 @@
-// What README.md promises, in terms of a request's raw bytes, for the claims in registers.stet.
+// What README.md and NOTES.md promise, in terms of raw bytes, for the other modules' claims.
 // It spells out each case and shares nothing with the code, so that one slip can't be in both.
 import ./mill { Mill }
 
 // A number is 0 where the bytes run out. `is_well_formed` says that they don't.
 spec fn byte_at(bytes: [u8], at: Int) -> Int { Int(bytes.get(at) else 0) }
-spec fn word_at(bytes: [u8], at: Int) -> Int { 256 * byte_at(bytes, at) + byte_at(bytes, at + 1) }
+
+pub spec fn word_at(bytes: [u8], at: Int) -> Int {
+  256 * byte_at(bytes, at) + byte_at(bytes, at + 1)
+}
 
 pub spec fn value_at(bytes: [u8], at: Int) -> Int {
   65_536 * word_at(bytes, at) + word_at(bytes, at + 2)
 }
+
+// ## Frames
+
+// How many bytes follow a header's first six.
+pub spec fn length(frame: [u8]) -> Int { word_at(frame, 4) }
+
+pub spec fn starts_with_header(bytes: [u8]) -> Bool {
+  bytes.size >= 7 and word_at(bytes, 2) == 0 and 2 <= length(bytes) <= 262
+}
+
+// Whether the bytes are one whole frame, and no more.
+pub spec fn is_frame(bytes: [u8]) -> Bool {
+  starts_with_header(bytes) and bytes.size == 6 + length(bytes)
+}
+
+// ## Requests
 
 spec fn function(request: [u8]) -> Int { byte_at(request, 0) }
 pub spec fn start(request: [u8]) -> Int { word_at(request, 1) }
