@@ -9,6 +9,9 @@ import ./registers { Device }
 import ./talk { Shared }
 import ./units { LitersPerHour, Percent }
 
+// **One way in.** Nothing reads or changes the mill except to answer a frame.
+claim never uses Shared except [talk.serve_frame]
+
 // Serves a flour mill's wheat moisture and tempering setpoints over Modbus TCP.
 data Options is cli.Cli {
   listen: net.Address,           // where control panels connect
