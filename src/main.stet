@@ -12,6 +12,12 @@ import ./units { LitersPerHour, Percent }
 // **One way in.** Nothing reads or changes the mill except to answer a frame.
 claim never uses Shared except [talk.serve_frame]
 
+// **The mill's own limits.** There's only one device, and it starts as the command line says.
+claim before Device.new(mill) {
+  not Device.new called
+    and any cli.read<Options>(_, _, _, _, _) returned options { options.describe(mill) }
+}
+
 // Serves a flour mill's wheat moisture and tempering setpoints over Modbus TCP.
 data Options is cli.Cli {
   listen: net.Address,           // where control panels connect
@@ -25,7 +31,23 @@ data Options is cli.Cli {
   where min_target <= max_target, "--min-target is above --max-target",
     min_dosing <= max_dosing, "--min-dosing is above --max-dosing"
 
+// Whether a mill has exactly the limits and the starting values that these options give.
+spec fn Options.describe(self, mill: Mill) -> Bool {
+  mill.limits.min.target_moisture == @min_target
+    and mill.limits.max.target_moisture == @max_target
+    and mill.limits.min.dosing_rate == @min_dosing
+    and mill.limits.max.dosing_rate == @max_dosing
+    and mill.setpoints.target_moisture == (@start_target else @min_target)
+    and mill.setpoints.dosing_rate == (@start_dosing else @min_dosing)
+}
+
 fn Options.mill(self) -> Mill {
+  // **Starting.** Only a starting value outside its limits is refused.
+  claim if succeeds { @describe(result) }
+  claim fails
+    == ((@start_target is some(target) and (target < @min_target or target > @max_target))
+      or (@start_dosing is some(rate) and (rate < @min_dosing or rate > @max_dosing)))
+
   limits = Limits {
     min: Setpoints { target_moisture: @min_target, dosing_rate: @min_dosing },
     max: Setpoints { target_moisture: @max_target, dosing_rate: @max_dosing },
@@ -44,7 +66,7 @@ fn Options.mill(self) -> Mill {
 fn main() {
   options = cli.read<Options>("tempering")
   address = options.listen
-  with Shared = Device { mill: options.mill() } {
+  with Shared = Device(options.mill()) {
     has_listened = listener.serve(
       address.host,
       address.port,

@@ -181,6 +181,67 @@ test "the setpoints start at the configured values, or else at their lowest" {
   })
 }
 
+test "a setpoint whose lowest is also its highest can only have that value" {
+  arguments = "{listen} --min-target 16 --max-target 16 --min-dosing 450 --max-dosing 450"
+  scenarios.run(main, settings: arguments.words().list(), () => {
+    expect ask("panel", "03 0000 0004") == hex("03 08 0002 7100 0006 ddd0")
+    for bad in [
+      "0002 70ff 0006 ddd0",
+      "0002 7101 0006 ddd0",
+      "0002 7100 0006 ddcf",
+      "0002 7100 0006 ddd1",
+    ] {
+      expect ask("panel", "10 0000 0004 08 {bad}") == hex("90 03")
+    }
+
+    expect ask("panel", "10 0000 0004 08 0002 7100 0006 ddd0") == hex("10 0000 0004")
+  })
+}
+
+// An option's text, and the count that it stands for.
+data Setting { text: Str, count: Int }
+
+// These are in order, and have each end of the range, the last decimal place and a word's edge.
+const targets = [
+  Setting { text: "0", count: 0 },
+  Setting { text: "0.0001", count: 1 },
+  Setting { text: "6.5536", count: 65_536 },
+  Setting { text: "16.5", count: 165_000 },
+  Setting { text: "100", count: 1_000_000 },
+]
+
+const rates = [
+  Setting { text: "0", count: 0 },
+  Setting { text: "0.001", count: 1 },
+  Setting { text: "65.535", count: 65_535 },
+  Setting { text: "2147483.648", count: 1 << 31 },
+  Setting { text: "4294967.295", count: (1 << 32) - 1 },
+]
+
+// Expects the setpoint at this address to take the counts at its limits, and none just past them.
+fn expect_limits(address: Str, lowest: Int, highest: Int) {
+  for count in [lowest - 1, lowest, highest, highest + 1] {
+    if u32.of(count) is none { continue }
+    reply = if lowest <= count <= highest { "10 {address} 0002" } else { "90 03" }
+    expect ask("panel", "10 {address} 0002 04 {count.hex(8)}") == hex(reply)
+  }
+}
+
+test "the limits and starting values are the options' to the last decimal place" {
+  low = each(0..targets.size)
+  high = each(low..targets.size)
+  first = each(low, high)
+  arguments = "{listen} --min-target {targets[low].text} --max-target {targets[high].text}"
+    + " --min-dosing {rates[low].text} --max-dosing {rates[high].text}"
+    + " --start-target {targets[first].text} --start-dosing {rates[first].text}"
+  scenarios.run(main, settings: arguments.words().list(), () => {
+    expect ask("panel", "03 0000 0004")
+      == hex("03 08 {targets[first].count.hex(8)} {rates[first].count.hex(8)}")
+    expect_limits("0000", targets[low].count, targets[high].count)
+    expect_limits("0002", rates[low].count, rates[high].count)
+  })
+}
+
 test "the server doesn't start with options that are missing or can't be met" {
   scenarios.run(main, autostart: false, () => {
     for (arguments, culprit) in [
@@ -192,7 +253,12 @@ test "the server doesn't start with options that are missing or can't be met" {
       ("--min-target 14 --max-target 18 --min-dosing 0 --max-dosing 4294967.296", "--max-dosing"),
       ("{limits} --start-target 16.00001", "--start-target"),
       ("{limits} --start-target 13.9999", "--start-target"),
+      ("{limits} --start-target 18.0001", "--start-target"),
+      ("{limits} --start-dosing 49.999", "--start-dosing"),
       ("{limits} --start-dosing 1200.001", "--start-dosing"),
+      ("--min-target 14.0001 --max-target 14 --min-dosing 50 --max-dosing 60", "--min-target"),
+      ("--min-target 14 --max-target 18 --min-dosing 60.001 --max-dosing 60", "--min-dosing"),
+      ("--min-target 14 --max-target 18 --min-dosing 50 --max-dosing 60.0005", "--max-dosing"),
     ] {
       outcome = run_command("{listen} {arguments}")
       expect outcome.exit_code == 2

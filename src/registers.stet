@@ -9,7 +9,14 @@ import ./rules { value_at }
 import ./units { LitersPerHour, Percent }
 
 // The state that all connections share.
-pub data Device { mill: Mill }
+pub type Device { pub readonly mill: Mill }
+
+// Other modules can make a Device only by this call, which main.stet has a claim about.
+pub fn Device.new(mill: Mill) -> Device {
+  claim result.mill == mill
+
+  Device { mill }
+}
 
 // Carries out a request, and returns its reply or its refusal. Connections call this with nothing
 // in between, so these claims are about all that a panel can do to the mill.
