@@ -1,6 +1,8 @@
 // These tests run the real main on a simulated network and clock.
 import tasks
-import server/scenarios { checkpoint, close, run_command, send_sigterm, start, wait, write_bytes }
+import server/scenarios {
+  Reply, checkpoint, close, run_command, send_sigterm, start, wait, write_bytes,
+}
 import ./wire { hex }
 
 with scenarios
@@ -281,6 +283,69 @@ test "a panel may be silent for minutes between requests, but not in the middle 
     expect not is_closed("quiet")
     wait(1m)
     expect is_closed("quiet")
+  })
+}
+
+// A frame that sets both setpoints, its reply, and what a read gets before and after it.
+const write_frame = hex("0001 0000 000f 01 10 0000 0004 08 0002 8488 0007 a121")
+const write_confirmed = hex("0001 0000 0006 01 10 0000 0004")
+const before_write = hex("03 08 0002 7100 0006 ddd0")
+const after_write = hex("03 08 0002 8488 0007 a121")
+
+type Lead = nothing | an_answered_request | a_request_in_the_same_packet
+
+test "a request that stalls at any byte gets 10 seconds, and changes nothing" {
+  with_server(() => {
+    part = write_frame[..each(1..write_frame.size)]
+    (other, its_reply) = (hex("0002 0000 0002 01 07"), hex("0002 0000 0003 01 87 01"))
+    match each(Lead.all) {
+      :nothing => { expect send("stalled", part) == [] }
+      :an_answered_request => {
+        expect send("stalled", other) == its_reply
+        expect send("stalled", part) == []
+      }
+      :a_request_in_the_same_packet => { expect send("stalled", other + part) == its_reply }
+    }
+
+    expect ask("reader", "03 0000 0004") == before_write
+    expect not write_bytes("stalled", [], 8500ms).is_closed()
+    ending = write_bytes("stalled", [], 1500ms)
+    expect ending.is_closed() and ending.bytes() == []
+    expect ask("reader", "03 0000 0004") == before_write
+  })
+}
+
+// Sends a byte at a time, evenly over this long, until the server responds or closes the
+// connection. Returns that response, and how long after the first byte it came.
+fn trickle(connection: Str, bytes: [u8], over: Duration) -> (Reply, Duration) {
+  began = Clock.monotonic()
+  for byte in bytes {
+    reply = write_bytes(connection, [byte], over / (bytes.size - 1))
+    if reply.is_closed() or reply.bytes() != [] { return (reply, Clock.monotonic() - began) }
+  }
+
+  panic("the server ignored a whole request")
+}
+
+test "a request may trickle in for nearly 10 seconds, however long the connection has been open" {
+  with_server(() => {
+    for silence in [0s, 0s, 9m + 55s] {
+      wait(silence)
+      (reply, time) = trickle("slow", write_frame, over: 9500ms)
+      expect reply.bytes() == write_confirmed and time >= 9500ms
+    }
+
+    expect ask("reader", "03 0000 0004") == after_write
+  })
+}
+
+test "a request that trickles in for longer is cut off at 10 seconds, and changes nothing" {
+  with_server(() => {
+    // At 12s, the header and the rest each take under 10 seconds. At 60s, the header doesn't.
+    (reply, time) = trickle("slow", write_frame, over: each(10500ms, 12s, 60s))
+    expect reply.is_closed() and reply.bytes() == []
+    expect 10s <= time <= 10200ms
+    expect ask("reader", "03 0000 0004") == before_write
   })
 }
 
