@@ -18,5 +18,7 @@
 - A connection's requests are answered in order, and it stays open after an exception.
 - A header whose protocol ID isn't 0, or whose length isn't 2 to 262, closes the connection with no reply. That's 8 over Modbus's limit, so that a write of 124 to 127 registers gets exception 03.
 - A connection is closed after 10 minutes of silence, or if one request takes over 10 seconds to arrive. A request that only partly arrived changes nothing.
+- A panel that stops reading its replies holds up no other panel. Once its replies have backed up, its later requests wait, and after a minute of that it's disconnected and they're dropped.
+- SIGTERM stops the server within 4 seconds, whatever the panels are doing.
 - The moisture follows the clock alone. The setpoints don't affect it.
 - An option with more decimal places than its registers hold is refused, not rounded.

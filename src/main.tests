@@ -1,4 +1,5 @@
 // These tests run the real main on a simulated network and clock.
+import net
 import tasks
 import server/scenarios {
   Reply, checkpoint, close, run_command, send_sigterm, start, wait, write_bytes,
@@ -356,5 +357,82 @@ test "a shutdown doesn't wait for an idle panel" {
     send_sigterm()
     expect since.exit_codes() == [0]
     expect checkpoint().at - since.at < 1000
+  })
+}
+
+// ## A panel that stops reading
+
+// The simulated network holds this many reads, but it and the server don't hold all their replies.
+const backlog_size = 8_000
+
+// Runs `scenario` a second after a panel has sent a backlog of reads and then `write_frame`.
+// That panel reads no reply unless `scenario` does.
+fn with_deaf_panel(scenario: fn(net.Conn)) {
+  var frames = List<u8>()
+  read = hex("0000 0006 01 03 0000 0004")
+  for transaction in 0..backlog_size {
+    frames.put_be16(u16(transaction))
+    frames.extend(read)
+  }
+
+  with_server(() => {
+    deaf = net.connect("127.0.0.1", 8090) catch _ { panic("the server is listening") }
+    expect Net.write(deaf, frames + write_frame) is :sent
+    wait(1s)
+    scenario(deaf)
+  })
+}
+
+// Reads until the connection ends or is silent for a second. Returns the bytes, and which it was.
+fn catch_up(panel: net.Conn) -> (List<u8>, Net.read) {
+  var bytes = List<u8>()
+  loop {
+    outcome = tasks.limit_waits(1s, () => Net.read(panel, edit bytes, 1 << 16))
+    if outcome is not :ok(_) { return (bytes, outcome) }
+  }
+}
+
+test "a panel that stops reading holds up nobody else, and later gets every reply in order" {
+  with_deaf_panel(deaf => {
+    expect ask("other", "03 0000 0004") == before_write
+    expect ask("other", "10 0000 0004 08 0002 22e0 0001 0000") == hex("10 0000 0004")
+    wait(57s)
+    meanwhile = hex("03 08 0002 22e0 0001 0000")
+    expect ask("other", "03 0000 0004") == meanwhile
+
+    (replies, outcome) = catch_up(deaf)
+    expect outcome is :timed_out
+    expect replies.size == 17 * backlog_size + write_confirmed.size
+    expect replies.ends_with(write_confirmed)
+    expect ask("other", "03 0000 0004") == after_write
+
+    // The reads that were answered before the other panel's write have none of it.
+    header = hex("0000 000b 01")
+    var contents = List<List<u8>>()
+    for transaction in 0..backlog_size {
+      reply = replies[17 * transaction..][..17]
+      expect reply.be16(0) == u16(transaction) and reply[2..7] == header
+      contents.push(reply[7..])
+    }
+
+    contents.dedup()
+    expect contents == [before_write, meanwhile]
+  })
+}
+
+test "a panel that reads nothing for a minute is cut off, and its waiting write is dropped" {
+  with_deaf_panel(deaf => {
+    wait(61s)
+    expect catch_up(deaf).1 is :malformed  // That's how a reset shows.
+    expect ask("other", "03 0000 0004") == before_write
+  })
+}
+
+test "a panel that stops reading delays a shutdown by no more than 4 seconds" {
+  with_deaf_panel(_ => {
+    since = checkpoint()
+    send_sigterm()
+    expect since.exit_codes() == [0]
+    expect checkpoint().at - since.at <= 4000
   })
 }

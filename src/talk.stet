@@ -16,6 +16,7 @@ pub shared port Shared = Device { answer }
 pub const options: listener.Options = listener.Options {
   idle_timeout: 10m,  // A panel keeps its connection open between polls.
   request_read_timeout: 10s,
+  write_timeout: 60s,
   shutdown_timeout: 4s,
   files_per_connection: 0,
   limits: tasks.Limits { cpu: :per_slice(10s), memory: 1 << 20 },

@@ -1,6 +1,7 @@
 #!/usr/bin/env python3
 """Runs the built server against many control panels at once, on real sockets."""
 import os
+import select
 import socket
 import struct
 import subprocess
@@ -60,6 +61,24 @@ def check_panels_at_once():
         list(pool.map(write_and_read, range(PANELS)))
 
 
+def check_panels_beside_one_that_stops_reading():
+    deaf = Panel()
+    request = frame(7, READ_SETPOINTS)
+    batch = request * 1000
+    sent = 0
+    while select.select([], [deaf.socket], [], 1)[1]:
+        sent += deaf.socket.send(batch[sent % len(request):])
+        assert sent < 1 << 28, "the server takes requests without limit"
+
+    with ThreadPoolExecutor(4) as pool:
+        list(pool.map(write_and_read, range(4)))
+
+    for _ in range(sent // len(request)):
+        function, size, target, dosing = struct.unpack(">BBII", deaf.receive(7))
+        assert (function, size) == (3, 8)
+        assert (target, dosing) == matching_setpoints(dosing & 0xFFFF), (target, dosing)
+
+
 def check_largest_values():
     panel = Panel()
     assert panel.ask(write_setpoints(1_000_000, 0xFFFF_FFFF)) == b"\x10\0\0\0\4"
@@ -84,6 +103,7 @@ def main():
     try:
         assert server.stdout.readline() == f"listening on 127.0.0.1:{PORT}\n"
         check_panels_at_once()
+        check_panels_beside_one_that_stops_reading()
         check_largest_values()
         check_largest_requests_in_a_stream()
         server.terminate()
