@@ -287,6 +287,13 @@ test "a panel may be silent for minutes between requests, but not in the middle 
   })
 }
 
+test "a panel that connects and never sends anything gets 10 minutes too" {
+  with_server(() => {
+    expect not write_bytes("mute", [], 9m + 59s).is_closed()
+    expect write_bytes("mute", [], 2s).is_closed()
+  })
+}
+
 // A frame that sets both setpoints, its reply, and what a read gets before and after it.
 const write_frame = hex("0001 0000 000f 01 10 0000 0004 08 0002 8488 0007 a121")
 const write_confirmed = hex("0001 0000 0006 01 10 0000 0004")
