@@ -60,7 +60,7 @@ fn serve_frame(edit connection: Connection) -> Bool {
   claim Shared.answer.calls.size <= 1 and Connection.send.calls.size <= 1
 
   // **What the mill is asked.** It gets a request only once all of it has arrived, however it was
-  // split, and gets it unchanged, with a fresh moisture reading.
+  // split, and gets it unchanged, with the moisture as it is after that wait.
   claim before Shared.answer(_, request) {
     last Connection.read_exact(reader, _) returned _
       and rules.is_frame(reader.consumed[start..])
@@ -69,6 +69,10 @@ fn serve_frame(edit connection: Connection) -> Bool {
 
   claim before Shared.answer(reading, _) {
     last Clock.now returned now and reading == moisture.reading_at(now)
+  }
+
+  claim before Shared.answer(_, _) {
+    after Connection.read_exact(_, _) returned _ { Clock.now called }
   }
 
   // **What the panel is told.** It gets the mill's reply unchanged, under its request's IDs.
