@@ -59,12 +59,29 @@ A refused request changes nothing, and gets the first of these exceptions that a
 
 ## What's proved
 
+For every connection, however its bytes are split:
+- A header is accepted exactly when its protocol ID is 0 and its length is 2 to 262. Any other gets no reply, and nothing after it is carried out.
+- A request takes just the bytes that its header says, and the next one starts right after them.
+- A request is carried out only once all of it has arrived, and never twice. Nothing else reads or changes the setpoints.
+- Until a read or a send fails, each request is carried out and gets one reply, in order. That has the request's transaction ID and unit ID, protocol ID 0 and the right length.
+
 For every request, from its function code to its last byte:
 - It's refused exactly when the table above says so, with that exception, and then nothing changes. So no write touches half of a value.
 - Any other read gets the whole, current values that it asked for.
 - Any other write stores exactly what was sent, and leaves a setpoint that it doesn't cover alone.
 - Answering it can't crash the server, or change the limits.
 
-It's also proved that the setpoints are always within the limits, and that the moisture is from 11% to 13%.
+For every command line, once its options have been read as numbers:
+- There's one set of limits and starting values, and they're the ones that were given. A starting value is refused exactly when it's outside its limits.
+- The setpoints are always within those limits.
 
-The rest is only tested. That includes splitting a connection's bytes into frames, the header of a reply, turning the options into limits and starting values, the moisture's drift, the timeouts, and that requests from different panels take effect one at a time.
+It's also proved that the moisture is from 11% to 13%.
+
+The proofs about connections start at the bytes that Stet's listener hands over, and end at the bytes that it's given to send. They don't say that a reply arrives, so a write whose connection fails may be stored without being confirmed. They also take it from Stet that requests from different panels take effect one at a time.
+
+## What's only tested
+
+- Reading the options' text as numbers. That a lowest isn't above its highest, and that each number fits its range, is checked at each start.
+- That the listener serves each connection with the proved code, and that panels acting at once see each other's writes whole.
+- The time limits, for a panel that's silent, stalls at any byte, trickles a request in or stops reading its replies, and that other panels carry on meanwhile.
+- Shutting down, and the moisture's drift.
