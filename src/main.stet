@@ -11,6 +11,8 @@ import ./units { LitersPerHour, Percent }
 
 // **One way in.** Nothing reads or changes the mill except to answer a frame.
 claim never uses Shared except [talk.serve_frame]
+claim never uses Shared except [Shared.answer]
+claim never uses Mill.change except [Device.answer]
 
 // **The mill's own limits.** There's only one device, and it starts as the command line says.
 claim before Device.new(mill) {

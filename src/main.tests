@@ -149,6 +149,14 @@ test "a write that only partly arrives changes nothing" {
   })
 }
 
+test "a header that isn't Modbus changes nothing, and nor does a write behind it" {
+  with_server(() => {
+    header = each("0001 0001 0002 01", "0001 0000 0001 01", "0001 0000 0107 01")
+    expect write_bytes("stranger", hex(header) + write_frame, 1s).is_closed()
+    expect ask("reader", "03 0000 0004") == before_write
+  })
+}
+
 // `simulate` runs each of these two many times, with the server's tasks in other orders.
 test "while panels write, a reader sees all of one write and nothing of another" {
   with_server(() => {
