@@ -66,6 +66,9 @@ fn Options.mill(self) -> Mill {
 
 // The exit code is 2 for a bad option, and 1 for any other failure.
 fn main() {
+  // **No other refusal.** Once the options have been read, only `Options.mill` refuses them.
+  claim if fails { cli.read<Options> failed _ or Options.mill failed _ }
+
   options = cli.read<Options>("tempering")
   address = options.listen
   with Shared = Device(options.mill()) {
