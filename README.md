@@ -82,6 +82,7 @@ The proofs about connections start at the bytes that Stet's listener hands over,
 ## What's only tested
 
 - Reading the options' text as numbers. That a lowest isn't above its highest, and that each number fits its range, is checked at each start.
-- That the listener serves each connection with the proved code, and that panels acting at once see each other's writes whole.
+- What one count is worth in the register map. The proofs would still hold if it were ten times too much.
+- That the listener serves each connection with the proved code and the configured starting values, and that panels acting at once see each other's writes whole.
 - The time limits, for a panel that's silent, stalls at any byte, trickles a request in or stops reading its replies, and that other panels carry on meanwhile.
 - Shutting down, and the moisture's drift.
