@@ -7,7 +7,7 @@ import server/listener
 import ./mill { Limits, Mill, Setpoints }
 import ./registers { Device }
 import ./talk { Shared }
-import ./units { LitersPerHour, Percent }
+import ./units { KilogramsPerHour, LitersPerHour, Percent }
 
 // **One way in.** Nothing reads or changes the mill except to answer a frame.
 claim never uses Shared except [talk.serve_frame]
@@ -22,13 +22,14 @@ claim before Device.new(mill) {
 
 // Serves a flour mill's wheat moisture and tempering setpoints over Modbus TCP.
 data Options is cli.Cli {
-  listen: net.Address,           // where control panels connect
-  min_target: Percent,           // the lowest target moisture allowed, in percent
-  max_target: Percent,           // the highest target moisture allowed
-  start_target: Percent?,        // the target moisture to start with (the lowest by default)
-  min_dosing: LitersPerHour,     // the lowest dosing rate allowed, in liters an hour
-  max_dosing: LitersPerHour,     // the highest dosing rate allowed
+  listen: net.Address,  // where control panels connect
+  min_target: Percent,  // the lowest target moisture allowed, in percent
+  max_target: Percent,  // the highest target moisture allowed
+  start_target: Percent?,  // the target moisture to start with (the lowest by default)
+  min_dosing: LitersPerHour,  // the lowest dosing rate allowed, in liters an hour
+  max_dosing: LitersPerHour,  // the highest dosing rate allowed
   start_dosing: LitersPerHour?,  // the dosing rate to start with (the lowest by default)
+  max_flow: KilogramsPerHour = 100_000,  // the highest wheat flow allowed, in kilograms an hour
 }
   where min_target <= max_target, "--min-target is above --max-target",
     min_dosing <= max_dosing, "--min-dosing is above --max-dosing"
@@ -39,8 +40,11 @@ spec fn Options.describe(self, mill: Mill) -> Bool {
     and mill.limits.max.target_moisture == @max_target
     and mill.limits.min.dosing_rate == @min_dosing
     and mill.limits.max.dosing_rate == @max_dosing
+    and mill.limits.min.wheat_flow == 0
+    and mill.limits.max.wheat_flow == @max_flow
     and mill.setpoints.target_moisture == (@start_target else @min_target)
     and mill.setpoints.dosing_rate == (@start_dosing else @min_dosing)
+    and mill.setpoints.wheat_flow == 0
 }
 
 fn Options.mill(self) -> Mill {
@@ -51,13 +55,18 @@ fn Options.mill(self) -> Mill {
       or (@start_dosing is some(rate) and (rate < @min_dosing or rate > @max_dosing)))
 
   limits = Limits {
-    min: Setpoints { target_moisture: @min_target, dosing_rate: @min_dosing },
-    max: Setpoints { target_moisture: @max_target, dosing_rate: @max_dosing },
+    min: Setpoints { target_moisture: @min_target, dosing_rate: @min_dosing, wheat_flow: 0 },
+    max: Setpoints {
+      target_moisture: @max_target,
+      dosing_rate: @max_dosing,
+      wheat_flow: @max_flow,
+    },
   }
 
   start = Setpoints {
     target_moisture: @start_target else @min_target,
     dosing_rate: @start_dosing else @min_dosing,
+    wheat_flow: 0,
   }
 
   Mill.of(limits, start)

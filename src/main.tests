@@ -253,6 +253,21 @@ test "the limits and starting values are the options' to the last decimal place"
   })
 }
 
+test "the flow starts at 0, and may go up to the last --max-flow, or else to 100000" {
+  (option, highest) = each(
+    ("", 100_000),
+    ("--max-flow 0", 0),
+    ("--max-flow 65536.00", 65_536),
+    ("--max-flow 4294967295", (1 << 32) - 1),
+    ("--max-flow 5 --max-flow 7", 7),
+  )
+  scenarios.run(main, settings: "{listen} {limits} {option}".words().list(), () => {
+    expect ask("panel", "03 0004 0002") == hex("03 04 0000 0000")
+    expect_limits("0004", 0, highest)
+    expect ask("panel", "03 0004 0002") == hex("03 04 {highest.hex(8)}")
+  })
+}
+
 test "the server doesn't start with options that are missing or can't be met" {
   scenarios.run(main, autostart: false, () => {
     for (arguments, culprit) in [
@@ -270,6 +285,9 @@ test "the server doesn't start with options that are missing or can't be met" {
       ("--min-target 14.0001 --max-target 14 --min-dosing 50 --max-dosing 60", "--min-target"),
       ("--min-target 14 --max-target 18 --min-dosing 60.001 --max-dosing 60", "--min-dosing"),
       ("--min-target 14 --max-target 18 --min-dosing 50 --max-dosing 60.0005", "--max-dosing"),
+      ("{limits} --max-flow -1", "--max-flow"),
+      ("{limits} --max-flow 4294967296", "--max-flow"),
+      ("{limits} --max-flow 100.5", "--max-flow"),
     ] {
       outcome = run_command("{listen} {arguments}")
       expect outcome.exit_code == 2

@@ -6,7 +6,7 @@ import ./frame { Pdu }
 import ./mill { Mill, Setpoints }
 import ./modbus { Exception, Span, Write }
 import ./rules { value_at }
-import ./units { LitersPerHour, Percent }
+import ./units { KilogramsPerHour, LitersPerHour, Percent }
 
 // The state that all connections share.
 pub type Device { pub readonly mill: Mill }
@@ -87,6 +87,7 @@ fn holding_registers(setpoints: Setpoints) -> List<u8> {
   var registers = List<u8>()
   registers.put_be32(u32(setpoints.target_moisture.units))
   registers.put_be32(u32(setpoints.dosing_rate.units))
+  registers.put_be32(u32(setpoints.wheat_flow.units))
   registers
 }
 
@@ -95,6 +96,7 @@ fn setpoints_in(registers: [u8]) -> Setpoints? {
   Setpoints {
     target_moisture: try units.percent_of_count(try registers.be32(0)),
     dosing_rate: LitersPerHour.units(try registers.be32(4)),
+    wheat_flow: KilogramsPerHour.units(try registers.be32(8)),
   }
 }
 

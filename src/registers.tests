@@ -2,11 +2,11 @@ import ./mill { Limits }
 import ./wire { hex }
 
 // In hex, the target is 0002 7100, and may go from 0002 22e0 to 0002 bf20. The dosing rate is
-// 0006 ddd0, and may go from 0000 c350 to 0012 4f80.
+// 0006 ddd0, and may go from 0000 c350 to 0012 4f80. The flow is 0, and may go up to 0001 86a0.
 fn new_mill() -> Mill {
   limits = Limits {
     min: Setpoints { target_moisture: 14, dosing_rate: 50 },
-    max: Setpoints { target_moisture: 18, dosing_rate: 1_200 },
+    max: Setpoints { target_moisture: 18, dosing_rate: 1_200, wheat_flow: 100_000 },
   }
 
   Mill.of(limits, Setpoints { target_moisture: 16, dosing_rate: 450 })
@@ -25,6 +25,11 @@ fn ask(request: Str) -> List<u8> {
   (reply, setpoints) = outcome_of(request)
   expect setpoints == new_mill().setpoints
   reply
+}
+
+// Whether these holding registers are a run of whole values.
+fn is_whole_run(start: Int, count: Int) -> Bool {
+  (start, count) is (0, 2) | (0, 4) | (0, 6) | (2, 2) | (2, 4) | (4, 2)
 }
 
 // ## Functions
@@ -55,10 +60,16 @@ test "the target is in holding registers 0 and 1, and the dosing rate in 2 and 3
   expect ask("03 0000 0004") == hex("03 08 0002 7100 0006 ddd0")
 }
 
+test "the flow is in holding registers 4 and 5" {
+  expect ask("03 0004 0002") == hex("03 04 0000 0000")
+  expect ask("03 0002 0004") == hex("03 08 0006 ddd0 0000 0000")
+  expect ask("03 0000 0006") == hex("03 0c 0002 7100 0006 ddd0 0000 0000")
+}
+
 test "any other read of holding registers is an illegal address" {
-  for start in [0, 1, 2, 3, 4, 5, 0x8000, 0xfffe, 0xffff] {
+  for start in [0, 1, 2, 3, 4, 5, 6, 7, 8, 0x8000, 0xfffe, 0xffff] {
     for count in 1..=125 {
-      if (start, count) is (0, 2) | (2, 2) | (0, 4) { continue }
+      if is_whole_run(start, count) { continue }
       expect ask("03 {start.hex(4)} {count.hex(4)}") == hex("83 02")
     }
   }
@@ -82,6 +93,15 @@ test "a write changes the setpoints that it covers, and no other" {
     == (hex("10 0000 0004"), Setpoints { target_moisture: 16.5, dosing_rate: 500.001 })
 }
 
+test "the flow may be written alone, or with the setpoints before it" {
+  expect outcome_of("10 0004 0002 04 0001 86a0").1
+    == Setpoints { target_moisture: 16, dosing_rate: 450, wheat_flow: 100_000 }
+  expect outcome_of("10 0002 0004 08 0007 a121 0000 0001").1
+    == Setpoints { target_moisture: 16, dosing_rate: 500.001, wheat_flow: 1 }
+  expect outcome_of("10 0000 0006 0c 0002 8488 0007 a121 0000 2710").1
+    == Setpoints { target_moisture: 16.5, dosing_rate: 500.001, wheat_flow: 10_000 }
+}
+
 test "a setpoint may be exactly at a limit" {
   expect outcome_of("10 0000 0004 08 0002 22e0 0012 4f80").1
     == Setpoints { target_moisture: 14, dosing_rate: 1_200 }
@@ -101,6 +121,12 @@ test "a dosing rate outside its limits is an illegal value, and a good target is
   expect ask("10 0000 0004 08 0002 8488 {rate}") == hex("90 03")
 }
 
+test "a flow over its limit is an illegal value, and the other setpoints aren't stored" {
+  flow = each("0001 86a1", "8000 0000", "ffff ffff", "2710 0000")
+  expect ask("10 0004 0002 04 {flow}") == hex("90 03")
+  expect ask("10 0000 0006 0c 0002 8488 0007 a121 {flow}") == hex("90 03")
+}
+
 test "a write of a single register is an illegal address, even if it would change nothing" {
   register = each("0000 0002", "0001 7100", "0001 7101", "0002 0006", "0003 ddd1", "0004 0000")
   expect ask("06 {register}") == hex("86 02")
@@ -118,9 +144,9 @@ test "a write that splits a value is an illegal address, though its result is wi
 }
 
 test "a write's address is checked before its values" {
-  for start in [0, 1, 2, 3, 4, 5, 0x8000, 0xfffe, 0xffff] {
+  for start in [0, 1, 2, 3, 4, 5, 6, 7, 8, 0x8000, 0xfffe, 0xffff] {
     for count in 1..=123 {
-      code = if (start, count) is (0, 2) | (2, 2) | (0, 4) { "03" } else { "02" }
+      code = if is_whole_run(start, count) { "03" } else { "02" }
       request = "10 {start.hex(4)} {count.hex(4)} {(2 * count).hex(2)} {"ffff".repeat(count)}"
       expect ask(request) == hex("90 {code}")
     }
