@@ -5,6 +5,7 @@ import net
 import tasks
 import server/listener
 import ./mill { Limits, Mill, Setpoints }
+import ./moisture { Reading }
 import ./registers { Device }
 import ./talk { Shared }
 import ./units { KilogramsPerHour, LitersPerHour, Percent }
@@ -15,9 +16,10 @@ claim never uses Shared except [Shared.answer]
 claim never uses Mill.change except [Device.answer]
 
 // **The mill's own limits.** There's only one device, and it starts as the command line says.
-claim before Device.new(mill) {
-  not Device.new called
-    and any cli.read<Options>(_, _, _, _, _) returned options { options.describe(mill) }
+claim before Device.new(mill, fixed_moisture) {
+  not Device.new called and any cli.read<Options>(_, _, _, _, _) returned options {
+    options.describe(mill) and fixed_moisture == options.fixed_moisture
+  }
 }
 
 // Serves a flour mill's wheat moisture and tempering setpoints over Modbus TCP.
@@ -30,6 +32,7 @@ data Options is cli.Cli {
   max_dosing: LitersPerHour,  // the highest dosing rate allowed
   start_dosing: LitersPerHour?,  // the dosing rate to start with (the lowest by default)
   max_flow: KilogramsPerHour = 100_000,  // the highest wheat flow allowed, in kilograms an hour
+  fixed_moisture: Reading?,  // holds the moisture reading still at this, for commissioning
 }
   where min_target <= max_target, "--min-target is above --max-target",
     min_dosing <= max_dosing, "--min-dosing is above --max-dosing"
@@ -80,7 +83,7 @@ fn main() {
 
   options = cli.read<Options>("tempering")
   address = options.listen
-  with Shared = Device(options.mill()) {
+  with Shared = Device(options.mill(), options.fixed_moisture) {
     has_listened = listener.serve(
       address.host,
       address.port,

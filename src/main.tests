@@ -268,6 +268,17 @@ test "the flow starts at 0, and may go up to the last --max-flow, or else to 100
   })
 }
 
+test "--fixed-moisture holds the reading still" {
+  (text, count) = each(("11", 110_000), ("12.345600", 123_456), ("13", 130_000))
+  arguments = "{listen} {limits} --fixed-moisture {text}"
+  scenarios.run(main, settings: arguments.words().list(), () => {
+    for pause in [0s, 5s, 7m] {
+      wait(pause)
+      expect ask("panel", "04 0000 0002") == hex("04 04 {count.hex(8)}")
+    }
+  })
+}
+
 test "the server doesn't start with options that are missing or can't be met" {
   scenarios.run(main, autostart: false, () => {
     for (arguments, culprit) in [
@@ -288,6 +299,9 @@ test "the server doesn't start with options that are missing or can't be met" {
       ("{limits} --max-flow -1", "--max-flow"),
       ("{limits} --max-flow 4294967296", "--max-flow"),
       ("{limits} --max-flow 100.5", "--max-flow"),
+      ("{limits} --fixed-moisture 10.9999", "--fixed-moisture"),
+      ("{limits} --fixed-moisture 13.0001", "--fixed-moisture"),
+      ("{limits} --fixed-moisture 12.00001", "--fixed-moisture"),
     ] {
       outcome = run_command("{listen} {arguments}")
       expect outcome.exit_code == 2

@@ -3,6 +3,9 @@ must not panic
 
 import ./units { Percent }
 
+// The range that the made-up moisture stays in.
+pub type Reading = Percent where 11 <= it <= 13
+
 // The reading depends only on the time, so all panels see the same one. It drifts slowly around
 // 12%, with a quicker ripple on top.
 pub fn reading_at(time: Moment) -> Percent {

@@ -5,22 +5,27 @@ must not panic
 import ./frame { Pdu }
 import ./mill { Mill, Setpoints }
 import ./modbus { Exception, Span, Write }
+import ./moisture { Reading }
 import ./rules { value_at }
 import ./units { KilogramsPerHour, LitersPerHour, Percent }
 
 // The state that all connections share.
-pub type Device { pub readonly mill: Mill }
+pub type Device {
+  pub readonly mill: Mill,
+  pub readonly fixed_moisture: Reading?,  // If there is one, it stands in for every reading.
+}
 
 // Other modules can make a Device only by this call, which main.stet has a claim about.
-pub fn Device.new(mill: Mill) -> Device {
-  claim result.mill == mill
+pub fn Device.new(mill: Mill, fixed_moisture: Reading?) -> Device {
+  claim result.mill == mill and result.fixed_moisture == fixed_moisture
 
-  Device { mill }
+  Device { mill, fixed_moisture }
 }
 
 // Carries out a request, and returns its reply or its refusal. Connections call this with nothing
 // in between, so these claims are about all that a panel can do to the mill.
-pub fn Device.answer(edit self, moisture: Percent, request: Pdu) -> Pdu {
+pub fn Device.answer(edit self, reading: Percent, request: Pdu) -> Pdu {
+  spec moisture = old @fixed_moisture else reading
   spec code = rules.exception_code(old @mill, request)
   spec target = old @mill.setpoints.target_moisture.units
   spec dosing = old @mill.setpoints.dosing_rate.units
@@ -53,7 +58,7 @@ pub fn Device.answer(edit self, moisture: Percent, request: Pdu) -> Pdu {
 
   // **Harm.** Whatever a client sends, it can't move the limits, change a setpoint without being
   // told so, or leave one with a value that nobody sent whole.
-  claim @mill.limits == old @mill.limits
+  claim @mill.limits == old @mill.limits and @fixed_moisture == old @fixed_moisture
   claim @mill == old @mill or (request[0] == 16 and result[0] == 16)
   claim @mill.setpoints.target_moisture.units == target
     or rules.carries(request, @mill.setpoints.target_moisture.units)
@@ -62,7 +67,7 @@ pub fn Device.answer(edit self, moisture: Percent, request: Pdu) -> Pdu {
 
   claim never panics  // A panic here would end the server for every panel.
 
-  carry_out(edit @mill, moisture, request) catch exception {
+  carry_out(edit @mill, @fixed_moisture else reading, request) catch exception {
     modbus.exception_reply(request[0], exception)
   }
 }

@@ -15,7 +15,7 @@ fn new_mill() -> Mill {
 
 // Returns a new mill's reply, and its setpoints afterward. Its wheat has a moisture of 12.3456%.
 fn outcome_of(request: Str) -> (List<u8>, Setpoints) {
-  var device = Device(new_mill())
+  var device = Device(new_mill(), none)
   reply = device.answer(12.3456, hex(request))
   (reply, device.mill.setpoints)
 }
