@@ -2,6 +2,7 @@
 must not panic
 
 import ./units { KilogramsPerHour, LitersPerHour, Percent }
+import ./water
 
 pub data Setpoints {
   target_moisture: Percent,
@@ -27,6 +28,10 @@ pub type Mill { pub readonly limits: Limits, pub readonly setpoints: Setpoints }
 // Returns none if a setpoint is outside its limits.
 pub fn Mill.of(limits: Limits, setpoints: Setpoints) -> Mill? {
   if limits.allow(setpoints) { Mill { limits, setpoints } } else { none }
+}
+
+pub fn Mill.need(self, moisture: Percent) -> LitersPerHour {
+  water.need(@setpoints.wheat_flow, moisture, @setpoints.target_moisture)
 }
 
 // Changes all the setpoints, or returns false and changes none.

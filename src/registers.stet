@@ -76,7 +76,7 @@ fn carry_out(edit mill: Mill, moisture: Percent, request: Pdu) -> Pdu fails Exce
   match modbus.parse_request(request) {
     :read_holding(span) =>
       modbus.read_reply(request[0], read(holding_registers(mill.setpoints), span))
-    :read_input(span) => modbus.read_reply(request[0], read(input_registers(moisture), span))
+    :read_input(span) => modbus.read_reply(request[0], read(input_registers(mill, moisture), span))
     :write(change) => {
       write(edit mill, change)
       modbus.write_reply(request)
@@ -85,7 +85,13 @@ fn carry_out(edit mill: Mill, moisture: Percent, request: Pdu) -> Pdu fails Exce
 }
 
 // The contents of the input registers, at two bytes each.
-fn input_registers(moisture: Percent) -> [u8; 4] { u32(moisture.units).be_bytes() }
+fn input_registers(mill: Mill, moisture: Percent) -> List<u8> {
+  var registers = List<u8>()
+  registers.put_be32(u32(moisture.units))
+  registers.put_be32(u32(mill.need(moisture).units))
+  registers.put_be32(u32(mill.setpoints.dosing_rate.units))
+  registers
+}
 
 // The contents of the holding registers, at two bytes each.
 fn holding_registers(setpoints: Setpoints) -> List<u8> {

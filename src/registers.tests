@@ -49,9 +49,24 @@ test "the moisture is in input registers 0 and 1, high word first" {
   expect ask("04 0000 0002") == hex("04 04 0001 e240")
 }
 
-test "a read of half the moisture, or past it, is an illegal address" {
-  span = each("0000 0001", "0001 0001", "0001 0002", "0000 0004", "0002 0002", "fffe 0004")
-  expect ask("04 {span}") == hex("84 02")
+test "the need is in input registers 2 and 3, and the dosing rate in 4 and 5" {
+  expect ask("04 0000 0006") == hex("04 0c 0001 e240 0000 0000 0006 ddd0")
+
+  var device = Device(new_mill(), none)
+  expect device.answer(12, hex("10 0004 0002 04 0000 2710")) == hex("10 0004 0002")
+  expect device.answer(12, hex("04 0000 0004")) == hex("04 08 0001 d4c0 0007 441e")
+  expect device.answer(12, hex("04 0002 0004")) == hex("04 08 0007 441e 0006 ddd0")
+  expect device.answer(13, hex("04 0002 0002")) == hex("04 04 0005 7317")
+  expect device.answer(13, hex("04 0004 0002")) == hex("04 04 0006 ddd0")
+}
+
+test "a read of half an input, or past them, is an illegal address" {
+  for start in [0, 1, 2, 3, 4, 5, 6, 7, 8, 9, 0x8000, 0xfffe, 0xffff] {
+    for count in 1..=125 {
+      if start is 0 | 2 | 4 and start + count is 2 | 4 | 6 { continue }
+      expect ask("04 {start.hex(4)} {count.hex(4)}") == hex("84 02")
+    }
+  }
 }
 
 test "the target is in holding registers 0 and 1, and the dosing rate in 2 and 3" {
