@@ -1,13 +1,15 @@
 // The register map, and what each request does to it. A value takes two registers, with its high
-// word in the first, which has an even address.
+// word in the first, which has an even address. Only the mode takes one, at the end of its table.
 must not panic
 
 import ./frame { Pdu }
-import ./mill { Mill, Setpoints }
+import ./mill { Mill, Mode, Setpoints }
 import ./modbus { Exception, Span, Write }
 import ./moisture { Reading }
 import ./rules { value_at }
 import ./units { KilogramsPerHour, LitersPerHour, Percent }
+
+const dosing_rate_address = 2
 
 // The state that all connections share.
 pub type Device {
@@ -75,10 +77,10 @@ pub fn Device.answer(edit self, reading: Percent, request: Pdu) -> Pdu {
 fn carry_out(edit mill: Mill, moisture: Percent, request: Pdu) -> Pdu fails Exception {
   match modbus.parse_request(request) {
     :read_holding(span) =>
-      modbus.read_reply(request[0], read(holding_registers(mill.setpoints), span))
+      modbus.read_reply(request[0], read(holding_registers(mill, moisture), span))
     :read_input(span) => modbus.read_reply(request[0], read(input_registers(mill, moisture), span))
     :write(change) => {
-      write(edit mill, change)
+      write(edit mill, moisture, change)
       modbus.write_reply(request)
     }
   }
@@ -89,26 +91,32 @@ fn input_registers(mill: Mill, moisture: Percent) -> List<u8> {
   var registers = List<u8>()
   registers.put_be32(u32(moisture.units))
   registers.put_be32(u32(mill.need(moisture).units))
-  registers.put_be32(u32(mill.setpoints.dosing_rate.units))
+  registers.put_be32(u32(mill.in_force(moisture).dosing_rate.units))
+  registers.put_be32(mill.status(moisture).code)
   registers
 }
 
 // The contents of the holding registers, at two bytes each.
-fn holding_registers(setpoints: Setpoints) -> List<u8> {
+fn holding_registers(mill: Mill, moisture: Percent) -> List<u8> {
+  setpoints = mill.in_force(moisture)
   var registers = List<u8>()
   registers.put_be32(u32(setpoints.target_moisture.units))
   registers.put_be32(u32(setpoints.dosing_rate.units))
   registers.put_be32(u32(setpoints.wheat_flow.units))
+  registers.put_be16(mill.mode.code)
   registers
 }
 
-// Undoes `holding_registers`. Returns none if the target is over 100%.
-fn setpoints_in(registers: [u8]) -> Setpoints? {
-  Setpoints {
+// Undoes `holding_registers`. Returns none if the target is over 100%, or there's no such mode.
+fn settings_in(registers: [u8]) -> (Setpoints, Mode)? {
+  setpoints = Setpoints {
     target_moisture: try units.percent_of_count(try registers.be32(0)),
     dosing_rate: LitersPerHour.units(try registers.be32(4)),
     wheat_flow: KilogramsPerHour.units(try registers.be32(8)),
   }
+
+  code = try registers.be16(12)
+  (setpoints, try Mode.all.first_where(mode => mode.code == code))
 }
 
 fn read(registers: [u8], span: Span) -> [u8] fails Exception {
@@ -117,13 +125,16 @@ fn read(registers: [u8], span: Span) -> [u8] fails Exception {
 }
 
 // Works out what the registers would hold afterward, and has the mill take all of that or none.
-fn write(edit mill: Mill, change: Write) fails Exception {
-  before = holding_registers(mill.setpoints)
+// That starts from the rate in force, so going to manual keeps it unless the write has another.
+fn write(edit mill: Mill, moisture: Percent, change: Write) fails Exception {
+  before = holding_registers(mill, moisture)
   (start, end) = locate_whole_values(before, change.span)
   after = concat([before[..start], change.contents, before[end..]])
 
-  setpoints = setpoints_in(after) else fail Exception.illegal_data_value
-  if not mill.change(setpoints) { fail Exception.illegal_data_value }
+  (setpoints, mode) = settings_in(after) else fail Exception.illegal_data_value
+  covers_rate = start <= 2 * dosing_rate_address < end
+  if covers_rate and mode is :automatic { fail Exception.illegal_data_value }
+  if not mill.change(setpoints, mode) { fail Exception.illegal_data_value }
 }
 
 // Returns where a span's bytes start and end, if it covers only whole values that exist. Reads
@@ -131,7 +142,7 @@ fn write(edit mill: Mill, change: Write) fails Exception {
 fn locate_whole_values(registers: [u8], span: Span) -> (Size, Size) fails Exception {
   start = 2 * Int(span.start)
   end = start + 2 * Int(span.count)
-  splits_a_value = span.start % 2 != 0 or span.count % 2 != 0
+  splits_a_value = span.start % 2 != 0 or (span.count % 2 != 0 and end != registers.size)
   if splits_a_value or end > registers.size { fail Exception.illegal_data_address }
   (start, end)
 }

@@ -22,14 +22,15 @@ fn outcome_of(request: Str) -> (List<u8>, Setpoints) {
 
 // Returns the reply to a request that mustn't change anything.
 fn ask(request: Str) -> List<u8> {
-  (reply, setpoints) = outcome_of(request)
-  expect setpoints == new_mill().setpoints
+  var device = Device(new_mill(), none)
+  reply = device.answer(12.3456, hex(request))
+  expect device.mill == new_mill()
   reply
 }
 
 // Whether these holding registers are a run of whole values.
 fn is_whole_run(start: Int, count: Int) -> Bool {
-  (start, count) is (0, 2) | (0, 4) | (0, 6) | (2, 2) | (2, 4) | (4, 2)
+  start is 0 | 2 | 4 | 6 and start + count is 2 | 4 | 6 | 7
 }
 
 // ## Functions
@@ -63,7 +64,7 @@ test "the need is in input registers 2 and 3, and the dosing rate in 4 and 5" {
 test "a read of half an input, or past them, is an illegal address" {
   for start in [0, 1, 2, 3, 4, 5, 6, 7, 8, 9, 0x8000, 0xfffe, 0xffff] {
     for count in 1..=125 {
-      if start is 0 | 2 | 4 and start + count is 2 | 4 | 6 { continue }
+      if start is 0 | 2 | 4 | 6 and start + count is 2 | 4 | 6 | 8 { continue }
       expect ask("04 {start.hex(4)} {count.hex(4)}") == hex("84 02")
     }
   }
@@ -142,7 +143,7 @@ test "a flow over its limit is an illegal value, and the other setpoints aren't 
   expect ask("10 0000 0006 0c 0002 8488 0007 a121 {flow}") == hex("90 03")
 }
 
-test "a write of a single register is an illegal address, even if it would change nothing" {
+test "a write of a single register of a setpoint is an illegal address, even if it would change nothing" {
   register = each("0000 0002", "0001 7100", "0001 7101", "0002 0006", "0003 ddd1", "0004 0000")
   expect ask("06 {register}") == hex("86 02")
 }
@@ -183,4 +184,88 @@ test "a write's count and length are checked before its address" {
 
   expect ask("10 {start} 007c f8 {"0002".repeat(124)}") == hex("90 03")
   for rest in ["", "00", "0002 00"] { expect ask("06 {start} {rest}") == hex("86 03") }
+}
+
+// ## The mode
+
+// A device in automatic, with a target of 16% and a flow of 10000. Its need is 0007 441e at a
+// moisture of 12%, and 0005 7317 at 13%.
+fn automatic_device() -> Device {
+  var device = Device(new_mill(), none)
+  expect device.answer(12, hex("10 0004 0003 06 0000 2710 0001")) == hex("10 0004 0003")
+  device
+}
+
+test "the mode is in holding register 6, which either kind of write can set" {
+  var device = Device(new_mill(), none)
+  expect device.answer(12, hex("03 0006 0001")) == hex("03 02 0000")
+  expect device.answer(12, hex("06 0006 0001")) == hex("06 0006 0001")
+  expect device.answer(12, hex("03 0006 0001")) == hex("03 02 0001")
+  expect device.answer(12, hex("10 0006 0001 02 0000")) == hex("10 0006 0001")
+  expect device.answer(12, hex("03 0006 0001")) == hex("03 02 0000")
+}
+
+test "any other mode is an illegal value, and a good flow isn't stored" {
+  mode = each("0002", "0100", "0101", "ffff")
+  expect ask("06 0006 {mode}") == hex("86 03")
+  expect ask("10 0004 0003 06 0000 2710 {mode}") == hex("90 03")
+}
+
+test "a setpoint outside its limits keeps the mode from changing" {
+  expect ask("10 0004 0003 06 0001 86a1 0001") == hex("90 03")
+}
+
+test "in automatic, the rate follows the moisture with no write" {
+  var device = automatic_device()
+  expect device.answer(12, hex("03 0002 0002")) == hex("03 04 0007 441e")
+  expect device.answer(13, hex("03 0002 0002")) == hex("03 04 0005 7317")
+  expect device.answer(13, hex("04 0002 0006")) == hex("04 0c 0005 7317 0005 7317 0000 0001")
+}
+
+test "in automatic, the rate is held at a limit only when the need is past it" {
+  (low, high, rate, status) = each(
+    (476_190, 476_190, 476_190, 1),
+    (476_191, 500_000, 476_191, 2),
+    (400_000, 476_189, 476_189, 3),
+  )
+  lowest = Setpoints { target_moisture: 16, dosing_rate: LitersPerHour.units(low) }
+  highest = Setpoints { ..lowest, dosing_rate: LitersPerHour.units(high), wheat_flow: 10_000 }
+  mill = Mill.of(Limits { min: lowest, max: highest }, highest) else panic("that's at the limits")
+
+  var device = Device(mill, none)
+  expect device.answer(12, hex("04 0006 0002")) == hex("04 04 0000 0000")
+  expect device.answer(12, hex("06 0006 0001")) == hex("06 0006 0001")
+  expect device.answer(12, hex("04 0002 0006"))
+    == hex("04 0c 0007 441e {rate.hex(8)} {status.hex(8)}")
+}
+
+test "a write of the rate is an illegal value if the mode would then be automatic" {
+  expect ask("10 0002 0005 0a 0006 ddd0 0000 2710 0001") == hex("90 03")
+
+  var device = automatic_device()
+  write = each(
+    "0002 0002 04 0007 441e",
+    "0000 0004 08 0002 7100 0007 441e",
+    "0002 0004 08 0007 441e 0000 2710",
+    "0002 0005 0a 0007 441e 0000 2710 0001",
+  )
+  expect device.answer(12, hex("10 {write}")) == hex("90 03")
+  expect device.mill == automatic_device().mill
+}
+
+test "going to manual keeps the rate that's in force at that moment, unless it writes one" {
+  var device = automatic_device()
+  (write, rate) = each(
+    ("06 0006 0000", "0005 7317"),
+    ("10 0004 0003 06 0000 4e20 0000", "0005 7317"),
+    ("10 0002 0005 0a 0007 a121 0000 4e20 0000", "0007 a121"),
+  )
+  expect device.answer(13, hex(write)) == hex(write)[..5]
+  expect device.answer(11, hex("03 0002 0002")) == hex("03 04 {rate}")
+
+  // Nor does anything else move it afterward.
+  for later in ["06 0006 0000", "10 0000 0002 04 0002 8488", "10 0004 0002 04 0000 0001"] {
+    expect device.answer(12, hex(later)) == hex(later)[..5]
+    expect device.answer(12, hex("04 0004 0004")) == hex("04 08 {rate} 0000 0000")
+  }
 }
