@@ -182,6 +182,182 @@ test "when two panels each write a different setpoint at once, both are kept" {
   })
 }
 
+// ## Automatic dosing
+
+fn with_dosing_server(more_options: Str, scenario: fn()) {
+  arguments =
+    "{listen} --min-target 14 --max-target 18 --min-dosing 100 --max-dosing 1200 {more_options}"
+  scenarios.run(main, settings: arguments.words().list(), scenario)
+}
+
+// Reads a whole table, and returns its values. The last may have just one register.
+fn read_table(connection: Str, function: Str, count: Int) -> List<Int> {
+  reply = ask(connection, "{function} 0000 {count.hex(4)}")
+  expect reply.size == 2 + 2 * count and reply.starts_with(hex("{function} {(2 * count).hex(2)}"))
+
+  var values = List<Int>()
+  for bytes in reply[2..].chunks(4) {
+    var value = 0
+    for byte in bytes { value = 256 * value + byte }
+    values.push(value)
+  }
+
+  values
+}
+
+// The target, the rate, the flow and the mode.
+fn holding(connection: Str = "panel") -> List<Int> { read_table(connection, "03", 7) }
+
+// The moisture, the need, the rate and the status.
+fn input(connection: Str = "panel") -> List<Int> { read_table(connection, "04", 8) }
+
+// The request that writes these values with function 16, from this address on.
+fn write_request(address: Int, values: [Int]) -> Text {
+  var digits = ""
+  for i, value in values {
+    digits.add(value.hex(if address + 2 * i == 6 { 4 } else { 8 }))
+  }
+
+  "10 {address.hex(4)} {(digits.size / 4).hex(4)} {(digits.size / 2).hex(2)} {digits}"
+}
+
+fn write(address: Int, values: [Int], connection: Str = "panel") {
+  request = write_request(address, values)
+  expect ask(connection, request) == hex(request)[..5]
+}
+
+test "an operator commissions automatic dosing, with the moisture held still" {
+  with_dosing_server("--fixed-moisture 12", () => {
+    // The need is shown in manual too.
+    expect holding() == [140_000, 100_000, 0, 0]
+    expect input() == [120_000, 0, 100_000, 0]
+    write(0, [160_000, 450_000, 10_000])
+    expect input() == [120_000, 476_190, 450_000, 0]
+
+    // In automatic, the rate follows it.
+    expect ask("panel", "06 0006 0001") == hex("06 0006 0001")
+    expect holding() == [160_000, 476_190, 10_000, 1]
+    write(0, [165_000])
+    expect input() == [120_000, 538_922, 538_922, 1]
+
+    // A refusal changes nothing.
+    for (request, refusal) in [
+      (write_request(2, [538_922]), "90 03"),
+      (write_request(0, [170_000, 500_000]), "90 03"),
+      (write_request(0, [170_000, 500_000, 12_000, 1]), "90 03"),
+      (write_request(4, [100_001, 0]), "90 03"),
+      (write_request(4, [12_000, 2]), "90 03"),
+      ("06 0006 0100", "86 03"),
+      ("06 0005 0000", "86 02"),
+      ("06 0007 0000", "86 02"),
+      ("10 0005 0002 04 2710 0000", "90 02"),
+      ("03 0006 0002", "83 02"),
+      ("04 0006 0001", "84 02"),
+    ] {
+      expect ask("panel", request) == hex(refusal)
+      expect holding() == [165_000, 538_922, 10_000, 1]
+    }
+
+    // The rate is held within its limits.
+    write(4, [30_000])
+    expect input() == [120_000, 1_616_766, 1_200_000, 3]
+    write(4, [0])
+    expect input() == [120_000, 0, 100_000, 2]
+
+    // The exact need is 314812.5 counts.
+    write(0, [148_032])
+    write(4, [9_568])
+    expect input() == [120_000, 314_813, 314_813, 1]
+
+    // Going to manual keeps the rate, though the same request doubles the flow.
+    write(0, [165_000])
+    write(4, [10_000])
+    write(4, [20_000, 0])
+    expect holding() == [165_000, 538_922, 20_000, 0]
+    expect input() == [120_000, 1_077_844, 538_922, 0]
+
+    // Whether a rate may be written goes by the mode after the write.
+    expect ask("panel", write_request(0, [170_000, 500_000, 10_000, 1])) == hex("90 03")
+    write(6, [1])
+    expect holding() == [165_000, 1_077_844, 20_000, 1]
+    write(0, [170_000, 500_000, 10_000, 0])
+    expect input() == [120_000, 602_410, 500_000, 0]
+  })
+}
+
+// The need for a flow of 10000 and a target of 16%, which comes to 250/21 counts for each count
+// that the moisture is short.
+fn usual_need(moisture: Int) -> Int { (500 * (160_000 - moisture) + 21) / 42 }
+
+test "the rate follows the drifting moisture in automatic, and then stands still in manual" {
+  with_dosing_server("", () => {
+    write(0, [160_000])
+    write(4, [10_000, 1])
+    var rates_seen = Set<Int>()
+    for _ in 0..40 {
+      wait(50s)
+      values = input()
+      need = usual_need(values[0])
+      expect values[1..] == [need, need, 1]
+      rates_seen.add(need)
+    }
+
+    expect rates_seen.size > 30
+
+    // These three are answered at one instant, well after the last read.
+    wait(20s)
+    read = "0001 0000 0006 01 03 0002 0002"
+    replies = send("panel", hex("{read}  0002 0000 0006 01 06 0006 0000  {read}"))
+    expect replies.size == 38 and replies[25..] == replies[..13]
+    expect replies[13..25] == hex("0002 0000 0006 01 06 0006 0000")
+
+    rate = Int(replies.be32(9) else panic("that's within the replies"))
+    var needs_seen = Set<Int>()
+    for _ in 0..10 {
+      wait(50s)
+      values = input()
+      expect values[1..] == [usual_need(values[0]), rate, 0]
+      needs_seen.add(values[1])
+    }
+
+    expect needs_seen.size > 5
+  })
+}
+
+test "a restart begins in manual, with no flow" {
+  with_server(() => {
+    write(4, [10_000, 1])
+    start([])
+    expect holding("later") == [160_000, 450_000, 0, 0]
+  })
+}
+
+test "while panels change the flow and the mode, each reply is of one instant" {
+  with_dosing_server("--fixed-moisture 12", () => {
+    write(0, [160_000])
+    write(4, [10_000, 1])
+    _ = simulate(only: [], () => tasks.map_index(4, i => {
+      panel = "panel-{i}"
+      match i {
+        0 => write(4, [20_000], panel)
+        1 => write(6, [0], panel)
+        2 => {
+          expect holding(panel) is [160_000, 476_190, 10_000, 0 | 1]
+            | [160_000, 952_381, 20_000, 0 | 1]
+            | [160_000, 476_190, 20_000, 0]
+        }
+        else => {
+          expect input(panel) is [120_000, 476_190, 476_190, 0 | 1]
+            | [120_000, 952_381, 952_381, 0 | 1]
+            | [120_000, 952_381, 476_190, 0]
+        }
+      }
+    }))
+
+    expect holding() is [160_000, 476_190 | 952_381, 20_000, 0]
+  })
+}
+
 // ## Options
 
 test "the setpoints start at the configured values, or else at their lowest" {

@@ -1,17 +1,21 @@
 #!/usr/bin/env python3
 """Runs the built server against many control panels at once, on real sockets."""
+import math
 import os
 import select
 import socket
 import struct
 import subprocess
 from concurrent.futures import ThreadPoolExecutor
+from fractions import Fraction
 
 PORT = int(os.environ["PORT"])
 OPTIONS = "--min-target 0 --max-target 100 --min-dosing 0 --max-dosing 4294967.295".split()
+OPTIONS += ["--max-flow", "4294967295"]
 PANELS = 32
 ROUNDS = 500
 READ_SETPOINTS = struct.pack(">BHH", 3, 0, 4)
+READ_INPUTS = struct.pack(">BHH", 4, 0, 8)
 
 
 def frame(transaction, pdu):
@@ -85,6 +89,43 @@ def check_largest_values():
     assert panel.ask(READ_SETPOINTS) == struct.pack(">BBII", 3, 8, 1_000_000, 0xFFFF_FFFF)
 
 
+def need(flow, moisture, target):
+    """The ticket's formula, in counts, for a target below 100%."""
+    liters = Fraction(flow * max(target - moisture, 0), 1_000_000 - target)
+    return min(math.floor(1000 * liters + Fraction(1, 2)), 0xFFFF_FFFF)
+
+
+def check_automatic_dosing():
+    """Panels switch the mode with a flow that shows which it is, as the moisture drifts."""
+    flows = [10_000, 30_000]
+    manual = struct.pack(">BHHBIIIH", 16, 0, 7, 14, 160_000, 7, flows[0], 0)
+    automatic = struct.pack(">BHHBIH", 16, 4, 3, 6, flows[1], 1)
+
+    def switch_and_read(number):
+        panel = Panel()
+        for turn in range(number, number + ROUNDS):
+            write = automatic if turn % 2 else manual
+            assert panel.ask(write) == write[:5]
+            moisture, needed, rate, status = struct.unpack(">4I", panel.ask(READ_INPUTS)[2:])
+            assert needed == need(flows[status], moisture, 160_000)
+            assert rate == (needed if status else 7)
+
+    assert Panel().ask(manual) == manual[:5]
+    with ThreadPoolExecutor(PANELS) as pool:
+        list(pool.map(switch_and_read, range(PANELS)))
+
+
+def check_largest_needs():
+    panel = Panel()
+    for target in [999_999, 1_000_000]:
+        for write in [
+            struct.pack(">BHHBI", 16, 0, 2, 4, target),
+            struct.pack(">BHHBIH", 16, 4, 3, 6, 0xFFFF_FFFF, 1),
+        ]:
+            assert panel.ask(write) == write[:5]
+        assert panel.ask(READ_INPUTS)[6:] == struct.pack(">III", 0xFFFF_FFFF, 0xFFFF_FFFF, 1)
+
+
 def check_largest_requests_in_a_stream():
     """Sends one under each transaction ID, without waiting for the replies."""
     panel = Panel()
@@ -105,6 +146,8 @@ def main():
         check_panels_at_once()
         check_panels_beside_one_that_stops_reading()
         check_largest_values()
+        check_automatic_dosing()
+        check_largest_needs()
         check_largest_requests_in_a_stream()
         server.terminate()
         assert server.wait(timeout=10) == 0
