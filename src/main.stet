@@ -37,7 +37,7 @@ data Options is cli.Cli {
   where min_target <= max_target, "--min-target is above --max-target",
     min_dosing <= max_dosing, "--min-dosing is above --max-dosing"
 
-// Whether a mill has exactly the limits and the starting values that these options give.
+// Whether a mill has exactly the limits and starting values that these options give, in manual.
 spec fn Options.describe(self, mill: Mill) -> Bool {
   mill.limits.min.target_moisture == @min_target
     and mill.limits.max.target_moisture == @max_target
@@ -48,6 +48,7 @@ spec fn Options.describe(self, mill: Mill) -> Bool {
     and mill.setpoints.target_moisture == (@start_target else @min_target)
     and mill.setpoints.dosing_rate == (@start_dosing else @min_dosing)
     and mill.setpoints.wheat_flow == 0
+    and mill.mode is :manual
 }
 
 fn Options.mill(self) -> Mill {

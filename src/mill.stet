@@ -58,7 +58,7 @@ pub fn Mill.in_force(self, moisture: Percent) -> Setpoints {
     :manual => @setpoints
     :automatic => Setpoints {
       ..@setpoints,
-      dosing_rate: @need(moisture).clamp(@limits.min.dosing_rate, @limits.max.dosing_rate),
+      dosing_rate: min(max(@need(moisture), @limits.min.dosing_rate), @limits.max.dosing_rate),
     }
   }
 }

@@ -6,7 +6,7 @@ import ./frame { Pdu }
 import ./mill { Mill, Mode, Setpoints }
 import ./modbus { Exception, Span, Write }
 import ./moisture { Reading }
-import ./rules { value_at }
+import ./rules { value_at, word_at }
 import ./units { KilogramsPerHour, LitersPerHour, Percent }
 
 const dosing_rate_address = 2
@@ -27,45 +27,52 @@ pub fn Device.new(mill: Mill, fixed_moisture: Reading?) -> Device {
 // Carries out a request, and returns its reply or its refusal. Connections call this with nothing
 // in between, so these claims are about all that a panel can do to the mill.
 pub fn Device.answer(edit self, reading: Percent, request: Pdu) -> Pdu {
-  spec moisture = old @fixed_moisture else reading
-  spec code = rules.exception_code(old @mill, request)
-  spec target = old @mill.setpoints.target_moisture.units
-  spec dosing = old @mill.setpoints.dosing_rate.units
+  spec moisture = (old @fixed_moisture else reading).units
+  spec before = old @mill
+  spec code = rules.exception_code(before, moisture, request)
 
   // **Refusals.** A request that deserves an exception gets the fitting one, and changes nothing.
   claim if code != 0 {
-    result.size == 2
-      and result[0] == (request[0] | 0x80)
-      and result[1] == code
-      and @mill == old @mill
+    result.size == 2 and result[0] == (request[0] | 0x80) and result[1] == code and @mill == before
   }
 
-  // **Reads.** Any other read gets whole values as they are now.
+  // **Reads.** Any other read gets whole values, all for the one moisture and mill as they are now.
   claim if code == 0 and request[0] == 4 {
-    rules.has_read_layout(result, request) and value_at(result, 2) == moisture.units
+    rules.has_read_layout(result, request) and every address in [0, 2, 4, 6] {
+      rules.shows(result, request, address, rules.input(before, moisture, address))
+    }
   }
 
   claim if code == 0 and request[0] == 3 {
-    rules.has_read_layout(result, request)
-      and value_at(result, 2) == (if rules.start(request) == 0 { target } else { dosing })
-      and (rules.count(request) == 2 or value_at(result, 6) == dosing)
+    rules.has_read_layout(result, request) and every address in [0, 2, 4, 6] {
+      rules.shows(result, request, address, rules.holding(before, moisture, address))
+    }
   }
 
-  // **Writes.** Any other write is confirmed, and stores exactly what was sent.
-  claim if code == 0 and request[0] == 16 {
-    result == request[..5]
-      and @mill.setpoints.target_moisture.units == rules.target_after(old @mill, request)
-      and @mill.setpoints.dosing_rate.units == rules.dosing_after(old @mill, request)
+  // **Writes.** Any other write is confirmed, stores exactly what was sent and keeps the rest.
+  // Only an automatic rate moves by itself.
+  claim if code == 0 and request[0] is 6 | 16 {
+    result == request[..5] and every address in [0, 2, 4, 6] {
+      (address == 2 and @mill.mode is :automatic)
+        or rules.holding(@mill, moisture, address)
+          == rules.sent_or_kept(before, moisture, request, address)
+    }
   }
 
   // **Harm.** Whatever a client sends, it can't move the limits, change a setpoint without being
   // told so, or leave one with a value that nobody sent whole.
-  claim @mill.limits == old @mill.limits and @fixed_moisture == old @fixed_moisture
-  claim @mill == old @mill or (request[0] == 16 and result[0] == 16)
-  claim @mill.setpoints.target_moisture.units == target
+  claim @mill.limits == before.limits and @fixed_moisture == old @fixed_moisture
+  claim @mill == before or (request[0] is 6 | 16 and result[0] == request[0])
+  claim @mill.setpoints.target_moisture == before.setpoints.target_moisture
     or rules.carries(request, @mill.setpoints.target_moisture.units)
-  claim @mill.setpoints.dosing_rate.units == dosing
-    or rules.carries(request, @mill.setpoints.dosing_rate.units)
+  claim @mill.setpoints.wheat_flow == before.setpoints.wheat_flow
+    or rules.carries(request, @mill.setpoints.wheat_flow.units)
+
+  // Nor can it jolt the water: a manual rate was in force just before, or else was sent whole.
+  claim if @mill.mode is :manual {
+    @mill.setpoints.dosing_rate.units == rules.rate(before, moisture)
+      or (rules.covers(request, 2) and rules.carries(request, @mill.setpoints.dosing_rate.units))
+  }
 
   claim never panics  // A panic here would end the server for every panel.
 
@@ -88,6 +95,11 @@ fn carry_out(edit mill: Mill, moisture: Percent, request: Pdu) -> Pdu fails Exce
 
 // The contents of the input registers, at two bytes each.
 fn input_registers(mill: Mill, moisture: Percent) -> List<u8> {
+  claim result.size == 16
+  claim every address in [0, 2, 4, 6] {
+    value_at(result, 2 * address) == rules.input(mill, moisture.units, address)
+  }
+
   var registers = List<u8>()
   registers.put_be32(u32(moisture.units))
   registers.put_be32(u32(mill.need(moisture).units))
@@ -98,6 +110,11 @@ fn input_registers(mill: Mill, moisture: Percent) -> List<u8> {
 
 // The contents of the holding registers, at two bytes each.
 fn holding_registers(mill: Mill, moisture: Percent) -> List<u8> {
+  claim result.size == 14 and word_at(result, 12) == rules.holding(mill, moisture.units, 6)
+  claim every address in [0, 2, 4] {
+    value_at(result, 2 * address) == rules.holding(mill, moisture.units, address)
+  }
+
   setpoints = mill.in_force(moisture)
   var registers = List<u8>()
   registers.put_be32(u32(setpoints.target_moisture.units))

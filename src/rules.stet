@@ -27,6 +27,58 @@ pub spec fn is_frame(bytes: [u8]) -> Bool {
   starts_with_header(bytes) and bytes.size == 6 + length(bytes)
 }
 
+// ## Values, in counts
+
+pub spec fn need(flow: Int, moisture: Int, target: Int) -> Int {
+  opaque
+  if flow == 0 or moisture >= target { return 0 }
+  if target >= 1_000_000 { return 4_294_967_295 }
+
+  // Adding a half and rounding down gives the nearest count, with a half going up.
+  (numerator, denominator) = (1_000 * flow * (target - moisture), 1_000_000 - target)
+  min((2 * numerator + denominator) / (2 * denominator), 4_294_967_295)
+}
+
+spec fn need_of(mill: Mill, moisture: Int) -> Int {
+  need(mill.setpoints.wheat_flow.units, moisture, mill.setpoints.target_moisture.units)
+}
+
+spec fn status(mill: Mill, moisture: Int) -> Int {
+  if mill.mode is :manual { return 0 }
+  if need_of(mill, moisture) < mill.limits.min.dosing_rate.units { return 2 }
+  if need_of(mill, moisture) > mill.limits.max.dosing_rate.units { return 3 }
+  1
+}
+
+// The dosing rate in force.
+pub spec fn rate(mill: Mill, moisture: Int) -> Int {
+  match status(mill, moisture) {
+    0 => mill.setpoints.dosing_rate.units
+    1 => need_of(mill, moisture)
+    2 => mill.limits.min.dosing_rate.units
+    else => mill.limits.max.dosing_rate.units
+  }
+}
+
+// The value that starts at this address of each table.
+pub spec fn holding(mill: Mill, moisture: Int, address: Int) -> Int {
+  match address {
+    0 => mill.setpoints.target_moisture.units
+    2 => rate(mill, moisture)
+    4 => mill.setpoints.wheat_flow.units
+    else => if mill.mode is :manual { 0 } else { 1 }
+  }
+}
+
+pub spec fn input(mill: Mill, moisture: Int, address: Int) -> Int {
+  match address {
+    0 => moisture
+    2 => need_of(mill, moisture)
+    4 => rate(mill, moisture)
+    else => status(mill, moisture)
+  }
+}
+
 // ## Requests
 
 spec fn function(request: [u8]) -> Int { byte_at(request, 0) }
@@ -45,50 +97,71 @@ spec fn is_well_formed(request: [u8]) -> Bool {
 }
 
 spec fn covers_whole_values(request: [u8]) -> Bool {
+  end = start(request) + count(request)
   match function(request) {
-    3 | 16 => (start(request), count(request)) is (0, 2) | (2, 2) | (0, 4)
-    4 => (start(request), count(request)) is (0, 2)
-    else => false
+    3 | 16 => start(request) is 0 | 2 | 4 | 6 and end is 2 | 4 | 6 | 7
+    4 => start(request) is 0 | 2 | 4 | 6 and end is 2 | 4 | 6 | 8
+    else => start(request) == 6
   }
 }
 
-// What each setpoint would be after a write of whole values.
-pub spec fn target_after(mill: Mill, write: [u8]) -> Int {
-  if start(write) == 0 { value_at(write, 6) } else { mill.setpoints.target_moisture.units }
+// Whether a request reads or writes the register at this address.
+pub spec fn covers(request: [u8], address: Int) -> Bool {
+  if function(request) == 6 { return address == start(request) }
+  start(request) <= address < start(request) + count(request)
 }
 
-pub spec fn dosing_after(mill: Mill, write: [u8]) -> Int {
-  match (start(write), count(write)) {
-    (2, 2) => value_at(write, 6)
-    (0, 4) => value_at(write, 10)
-    else => mill.setpoints.dosing_rate.units
-  }
+// What a write of whole values sends for the one at this address.
+pub spec fn sent(write: [u8], address: Int) -> Int {
+  if function(write) == 6 { return word_at(write, 3) }
+  at = 6 + 2 * (address - start(write))
+  if address == 6 { word_at(write, at) } else { value_at(write, at) }
 }
 
-spec fn is_within_limits(mill: Mill, write: [u8]) -> Bool {
+// What a write sends for this address, or else what was there just before it.
+pub spec fn sent_or_kept(mill: Mill, moisture: Int, write: [u8], address: Int) -> Int {
+  if covers(write, address) { sent(write, address) } else { holding(mill, moisture, address) }
+}
+
+spec fn has_legal_values(mill: Mill, moisture: Int, write: [u8]) -> Bool {
   (low, high) = (mill.limits.min, mill.limits.max)
-  low.target_moisture.units <= target_after(mill, write) <= high.target_moisture.units
-    and low.dosing_rate.units <= dosing_after(mill, write) <= high.dosing_rate.units
+  target = sent_or_kept(mill, moisture, write, 0)
+  flow = sent_or_kept(mill, moisture, write, 4)
+  mode = sent_or_kept(mill, moisture, write, 6)
+  low.target_moisture.units <= target <= high.target_moisture.units
+    and low.wheat_flow.units <= flow <= high.wheat_flow.units
+    and mode is 0 | 1
+    and (not covers(write, 2)
+      or (mode == 0 and low.dosing_rate.units <= sent(write, 2) <= high.dosing_rate.units))
 }
 
 // The exception code that a request deserves, or 0 if it has to be carried out.
-pub spec fn exception_code(mill: Mill, request: [u8]) -> Int {
+pub spec fn exception_code(mill: Mill, moisture: Int, request: [u8]) -> Int {
   if function(request) is not 3 | 4 | 6 | 16 { return 1 }
   if not is_well_formed(request) { return 3 }
   if not covers_whole_values(request) { return 2 }
-  if function(request) == 16 and not is_within_limits(mill, request) { return 3 }
+  if function(request) is 6 | 16 and not has_legal_values(mill, moisture, request) { return 3 }
   0
 }
 
-// Whether a reply to a read has one value for each pair of registers that was asked for.
+// Whether a reply to a read has two bytes for each register that was asked for.
 pub spec fn has_read_layout(reply: [u8], read: [u8]) -> Bool {
   function(reply) == function(read)
     and byte_at(reply, 1) == 2 * count(read)
     and reply.size == 2 + 2 * count(read)
 }
 
-// Whether all four bytes of a value are in a write, as its first value or its second.
+// Whether a reply has this value for the one at this address, if the read asked for that.
+pub spec fn shows(reply: [u8], read: [u8], address: Int, value: Int) -> Bool {
+  at = 2 + 2 * (address - start(read))
+  is_mode = function(read) == 3 and address == 6
+  not covers(read, address)
+    or value == (if is_mode { word_at(reply, at) } else { value_at(reply, at) })
+}
+
+// Whether all four bytes of a value are in a write, as its first value, its second or its third.
 pub spec fn carries(write: [u8], value: Int) -> Bool {
   (write.size >= 10 and value_at(write, 6) == value)
     or (write.size >= 14 and value_at(write, 10) == value)
+    or (write.size >= 18 and value_at(write, 14) == value)
 }

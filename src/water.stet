@@ -1,11 +1,15 @@
 // Works out how much water the wheat needs. A liter of water weighs a kilogram.
 must not panic
 
+import ./rules
 import ./units { KilogramsPerHour, LitersPerHour, Percent, max_rate }
 
 // The rate that brings this flow of wheat from its moisture to the target, to the nearest count.
 // A need that's too large for its registers counts as the most that they hold.
 pub fn need(flow: KilogramsPerHour, moisture: Percent, target: Percent) -> LitersPerHour {
+  // **The need.** It's the formula's exact answer, rounded once.
+  claim result.units == rules.need(flow.units, moisture.units, target.units)
+
   if flow == 0 or moisture >= target { return 0 }
 
   // There's no answer at a target of 100%, which no amount of water reaches.
