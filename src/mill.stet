@@ -54,6 +54,9 @@ pub fn Mill.need(self, moisture: Percent) -> LitersPerHour {
 // The setpoints that apply at this moisture. The automatic rate is worked out each time that it's
 // asked for, so it can't go stale.
 pub fn Mill.in_force(self, moisture: Percent) -> Setpoints {
+  // **Harm.** However wet or dry the wheat is, the water stays within the mill's limits.
+  claim @limits.min.dosing_rate <= result.dosing_rate <= @limits.max.dosing_rate
+
   match @mode {
     :manual => @setpoints
     :automatic => Setpoints {

@@ -68,6 +68,9 @@ pub fn Device.answer(edit self, reading: Percent, request: Pdu) -> Pdu {
   claim @mill.setpoints.wheat_flow == before.setpoints.wheat_flow
     or rules.carries(request, @mill.setpoints.wheat_flow.units)
 
+  // Nor can it switch the mode with a write that's aimed at something else.
+  claim @mill.mode == before.mode or rules.covers(request, 6)
+
   // Nor can it jolt the water: a manual rate was in force just before, or else was sent whole.
   claim if @mill.mode is :manual {
     @mill.setpoints.dosing_rate.units == rules.rate(before, moisture)

@@ -10,12 +10,23 @@ pub fn need(flow: KilogramsPerHour, moisture: Percent, target: Percent) -> Liter
   // **The need.** It's the formula's exact answer, rounded once.
   claim result.units == rules.need(flow.units, moisture.units, target.units)
 
+  // **Harm.** By weight, the wheat ends up neither too wet nor too dry: half a count less wouldn't
+  // take it past the target, and half a count more wouldn't leave it short.
+  claim result == 0 or excess_water(flow, moisture, target, 2 * result.units - 1) <= 0
+  claim result == max_rate or excess_water(flow, moisture, target, 2 * result.units + 1) >= 0
+
   if flow == 0 or moisture >= target { return 0 }
 
   // There's no answer at a target of 100%, which no amount of water reaches.
   count = (1_000 * flow.units).mul_div((target - moisture).units, (100 - target).units, :half_up)
     else return max_rate
   LitersPerHour.units(min(count, max_rate.units))
+}
+
+// The water in the wheat after dosing this many half counts, less the target's share of its weight.
+spec fn excess_water(flow: KilogramsPerHour, moisture: Percent, target: Percent, dose: Int) -> Int {
+  wheat = 2_000 * flow.units
+  wheat * moisture.units + dose * 1_000_000 - (wheat + dose) * target.units
 }
 
 expect need(10_000, moisture: 12, target: 16) == 476.190
