@@ -1,7 +1,7 @@
 # Notes
 
 ## Open questions
-None.
+- **Should a full server keep a connection that has never sent anything?** The rule is that it drops no idle panel, as it behaves today. But today it may drop such a connection for a new one, and that's unchanged. Keeping those too (`evict_when_full: :never` in src/talk.stet) would let silent connections shut out real panels for 10 minutes.
 
 ## Rules that must always hold
 1. A write that would touch only half of a value is refused.
@@ -23,7 +23,7 @@ None.
 - A connection is closed after 10 minutes of silence, or if one request takes over 10 seconds to arrive. A request that only partly arrived changes nothing.
 - A panel that stops reading its replies holds up no other panel. Once its replies have backed up, its later requests wait, and after a minute of that it's disconnected and they're dropped.
 - A write that had to wait is carried out, even over another panel's newer one.
-- A full server drops no idle panel for a new one.
+- A full server drops no idle panel for a new one. A connection counts as a panel once it has sent a request.
 - SIGTERM stops the server within 4 seconds, whatever the panels are doing.
 - The moisture follows the clock alone, unless `--fixed-moisture` holds it still. The setpoints and the mode don't affect it.
 - An option that's finer than its registers can hold is refused, not rounded. Extra zeros at its end are allowed.

@@ -1,18 +1,20 @@
 # Wheat Tempering Register Server
 
 A Modbus TCP server for a flour mill's wheat moisture reading and water dosing setpoints.
-It refuses any request that would touch half of a two-register value. The moisture is made up.
+It can dose the water automatically from the wheat flow, and refuses any request that would touch half of a two-register value. The moisture is made up.
 
 ## Running it
 
     stet build
     tmp/main --listen 127.0.0.1:5020 --min-target 14 --max-target 18 --min-dosing 0 --max-dosing 1200
 
-The four limits are required, and both ends are allowed. Targets are in percent, and dosing rates in liters an hour. Each setpoint starts at its lowest, unless you give `--start-target` or `--start-dosing`. **Setpoints aren't saved,** so a restart puts them back there. A bad option exits with 2, and SIGTERM stops the server cleanly.
+The four limits are required, and both ends are allowed. Targets are in percent, and dosing rates in liters an hour. Each setpoint starts at its lowest, unless you give `--start-target` or `--start-dosing`. **Setpoints aren't saved,** so a restart puts them back there, in manual. A bad option exits with 2, and SIGTERM stops the server cleanly.
 
-Modbus has no sign-in, so anyone who can reach the address can change the setpoints within the limits.
+The wheat flow starts at 0, and may go up to `--max-flow`, in whole kg/h (0 to 4294967295, by default 100000). For commissioning, `--fixed-moisture` (11 to 13) holds the reading still.
 
-This sets the target to 16.5% and the dosing rate to 450 L/h, reads them back, and then tries to write a single register:
+Modbus has no sign-in, so anyone who can reach the address can change the mode, and the setpoints within the limits.
+
+This sets the target to 16.5% and the dosing rate to 450 L/h, reads them back, and then tries to write half of the target:
 
 ```sh
 python3 - <<'END'
@@ -33,20 +35,25 @@ END
 
 ## The register map
 
-Each value is an unsigned 32-bit integer, with its **high word first** and each word's high byte first. Addresses count from 0, as they do on the wire.
+Each value but the mode is an unsigned 32-bit integer, with its **high word first** and each word's high byte first. Addresses count from 0, as they do on the wire.
 
 | Registers | Value | One count is | Example |
 |-|-|-|-|
 | Input 0 and 1 | Moisture of the incoming wheat | 0.0001% | 123456 is 12.3456% |
+| Input 2 and 3 | Water needed, in either mode | 0.001 L/h | 476190 is 476.19 L/h |
+| Input 4 and 5 | Dosing rate in force, as in holding 2 and 3 | 0.001 L/h | 450000 is 450 L/h |
+| Input 6 and 7 | Status | | 0 is manual. In automatic, 1 is a need within the dosing limits, 2 is one below them and 3 is one above them |
 | Holding 0 and 1 | Target moisture | 0.0001% | 165000 is 16.5% |
 | Holding 2 and 3 | Water dosing rate | 0.001 L/h | 450000 is 450 L/h |
+| Holding 4 and 5 | Wheat flow | 1 kg/h | 10000 is 10000 kg/h |
+| Holding 6 | Mode | | 0 is manual, and 1 is automatic |
 
 | Function | What it accepts |
 |-|-|
-| 03, Read Holding Registers | Either setpoint, or both |
-| 04, Read Input Registers | The moisture |
-| 06, Write Single Register | Nothing, since one register is always half of a value |
-| 16, Write Multiple Registers | Either setpoint, or both |
+| 03, Read Holding Registers | Any run of whole values |
+| 04, Read Input Registers | Any run of whole values |
+| 06, Write Single Register | The mode, which is the only value that's whole in one register |
+| 16, Write Multiple Registers | Any run of whole values |
 
 A refused request changes nothing, and gets the first of these exceptions that applies:
 
@@ -55,34 +62,43 @@ A refused request changes nothing, and gets the first of these exceptions that a
 | 01, illegal function | It's any other function |
 | 03, illegal data value | Its length or byte count is wrong, or its count of registers isn't 1 to 125 for a read or 1 to 123 for a write |
 | 02, illegal data address | It reads or writes half of a value, or a register that isn't in the map |
-| 03, illegal data value | A setpoint in it is outside the mill's limits |
+| 03, illegal data value | A setpoint in it is outside the mill's limits, its mode isn't 0 or 1, or it covers the dosing rate and the mode would be automatic after it |
+
+## Automatic dosing
+
+The need, in L/h, is flow × (target − moisture) / (100 − target), with both moistures in percent. It's rounded to the nearest count, with a half going up. It's 0 if the flow is 0 or the wheat is already at or above the target. Otherwise, a need that's too large for its registers, as at a target of 100%, counts as 4294967295.
+
+In automatic, the dosing rate is the need, held within the dosing limits. It follows the moisture, the target and the flow with no further write. **A flow of 0 still gets `--min-dosing`,** with status 2 unless that's 0.
+
+Going back to manual keeps the rate that was in force just before that request, unless the same request writes a rate. In manual, only a write to the rate changes it.
 
 ## What's proved
 
 For every connection, however its bytes are split:
 - A header is accepted exactly when its protocol ID is 0 and its length is 2 to 262. Any other gets no reply, and nothing after it is carried out.
 - A request takes just the bytes that its header says, and the next one starts right after them.
-- A request is carried out only once all of it has arrived, and never twice. Nothing else reads or changes the setpoints.
+- A request is carried out only once all of it has arrived, and never twice. Nothing else reads or changes the setpoints or the mode.
 - Until a read or a send fails, each request is carried out and gets one reply, in order. That has the request's transaction ID and unit ID, protocol ID 0 and the right length.
 
 For every request, from its function code to its last byte:
 - It's refused exactly when the table above says so, with that exception, and then nothing changes. So no write touches half of a value.
-- Any other read gets the whole, current values that it asked for.
-- Any other write stores exactly what was sent, and leaves a setpoint that it doesn't cover alone.
-- Answering it can't crash the server, or change the limits.
+- Any other read gets the whole, current values that it asked for. They all go by one set of setpoints and mode, and by one moisture: the fixed one, or else a reading that's taken once the request has arrived.
+- The need, the status and the automatic dosing rate that it gets are exactly as described above, and that rate is within the dosing limits.
+- Any other write stores exactly what was sent, and leaves a value that it doesn't cover alone, apart from an automatic rate. So going to manual without writing a rate never moves the rate.
+- Answering it can't crash the server, or change the limits or the fixed moisture.
 
 For every command line, once its options have been read as numbers:
-- There's one set of limits and starting values, and they're the ones that were given. A starting value is refused exactly when it's outside its limits.
+- There's one set of limits and starting values, and they're the ones that were given. So is any fixed moisture, and the server starts in manual with a flow of 0. A starting value is refused exactly when it's outside its limits.
 - The setpoints are always within those limits.
 
-It's also proved that the moisture is from 11% to 13%.
+It's also proved that the made-up moisture is from 11% to 13%. And by weight, the need is within half a count of the water that brings the wheat to its target, unless it's too large for its registers or the wheat is already wetter than that.
 
 The proofs about connections start at the bytes that Stet's listener hands over, and end at the bytes that it's given to send. They don't say that a reply arrives, so a write whose connection fails may be stored without being confirmed. They also take it from Stet that requests from different panels take effect one at a time.
 
 ## What's only tested
 
-- Reading the options' text as numbers. That a lowest isn't above its highest, and that each number fits its range, is checked at each start.
-- What one count is worth in the register map. The proofs would still hold if it were ten times too much.
+- Reading the options' text as numbers, and the default of `--max-flow`. That a lowest isn't above its highest, and that each number fits its range, is checked at each start.
+- What one count is worth in the register map. The proofs go by counts, and not by percent, liters or kilograms.
 - That the listener serves each connection with the proved code and the configured starting values, and that panels acting at once see each other's writes whole.
 - The time limits, for a panel that's silent, stalls at any byte, trickles a request in or stops reading its replies, and that other panels carry on meanwhile.
 - Shutting down, and the moisture's drift.

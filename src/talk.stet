@@ -10,7 +10,7 @@ import ./registers { Device }
 import ./rules
 
 // All connections share one mill. Each request is a single call, and no other task runs during a
-// call, so nobody sees a write half done.
+// call, so nobody sees a write half done, and all the values in a reply belong to one instant.
 pub shared port Shared = Device { answer }
 
 pub const options: listener.Options = listener.Options {
