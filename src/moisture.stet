@@ -1,10 +1,10 @@
 // Makes up the moisture of the wheat that's coming in, before any water is added.
 must not panic
 
-import ./units { Percent }
+import ./units { FourPlaces, Percent }
 
-// The range that the made-up moisture stays in.
-pub type Reading = Percent where 11 <= it <= 13
+// A percentage in the range that the made-up moisture stays in.
+pub type Reading = FourPlaces where 11 <= it <= 13
 
 // The reading depends only on the time, so all panels see the same one. It drifts slowly around
 // 12%, with a quicker ripple on top.
