@@ -1,17 +1,19 @@
 # Notes
 
 ## Open questions
-- **Should a full server keep a connection that has never sent anything?** The rule is that it drops no idle panel, as it behaves today. But today it may drop such a connection for a new one, and that's unchanged. Keeping those too (`evict_when_full: :never` in src/talk.stet) would let silent connections shut out real panels for 10 minutes.
+- **Should a stop go below `--min-dosing`? Today, if that's above 0, the stop button doesn't work.** The ticket has a stop set the rate to 0, as a write to the rate, and doesn't mention the limits. Rule 3 forbids a rate below them. So there a stop gets exception 03 and changes nothing, as any write of a rate of 0 does, and the water keeps running. Dropping to the lowest rate would confirm a stop that hadn't happened, against rule 9. If a stop should work there too, rule 3 needs an exception for it. Until then, a mill that relies on the button has to run with `--min-dosing 0`.
 
 ## Rules that must always hold
 1. A write that would touch only half of a value is refused.
 2. No client ever reads a value that's half old and half new. All the values in one reply belong to one instant: one moisture reading, and one set of setpoints and mode.
 3. A setpoint is never outside the limits that the mill configured.
 4. A refused request changes nothing, not even the mode, and even if only one of its setpoints was at fault.
-5. A write of whole values within the limits is accepted, unless it covers the dosing rate and the mode would be automatic after it. It stores exactly what was sent, and leaves any other value alone, except as rule 7 says.
+5. A write of whole setpoints or the mode within the limits is accepted, unless it covers the dosing rate and the mode would be automatic after it. It stores exactly what was sent, and leaves any other value alone, except as rule 7 says.
 6. Every refusal carries the fitting exception code: 01 for a function, 02 for an address and 03 for a value.
 7. In automatic, the dosing rate is always the need for the present moisture, target and flow, held within the mill's limits.
-8. Going to manual without writing a rate never moves the rate, even if the same request changes the flow. In manual, only a write to the rate changes it.
+8. Going to manual without writing a rate never moves the rate, even if the same request changes the flow. In manual, only a write to the rate changes it. A stop counts as a write to the rate.
+9. Once a stop has been confirmed, the dosing rate reads 0 until a later write sets a rate or goes to automatic, whatever the moisture, the target and the flow do.
+10. The stop button never changes the target or the flow, and letting it go changes nothing at all.
 
 ## Other rules
 - A read of half of a value is refused with exception 02, and so is function 06 on half of a value.
@@ -22,8 +24,9 @@
 - A header whose protocol ID isn't 0, or whose length isn't 2 to 262, closes the connection with no reply. That's 8 over Modbus's limit, so that a write of 124 to 127 registers gets exception 03.
 - A connection is closed after 10 minutes of silence, or if one request takes over 10 seconds to arrive. A request that only partly arrived changes nothing.
 - A panel that stops reading its replies holds up no other panel. Once its replies have backed up, its later requests wait, and after a minute of that it's disconnected and they're dropped.
-- A write that had to wait is carried out, even over another panel's newer one.
+- A write that had to wait is carried out, even over another panel's newer one. That includes a stop, so a rate that had to wait starts the water again.
 - A full server drops no idle panel for a new one. A connection counts as a panel once it has sent a request.
+- A full server may drop a connection that has never sent anything, to let a new one in.
 - SIGTERM stops the server within 4 seconds, whatever the panels are doing.
 - The moisture follows the clock alone, unless `--fixed-moisture` holds it still. The setpoints and the mode don't affect it.
 - An option that's finer than its registers can hold is refused, not rounded. Extra zeros at its end are allowed.
