@@ -1,5 +1,6 @@
 // The register map, and what each request does to it. A value takes two registers, with its high
-// word in the first, which has an even address. Only the mode takes one, at the end of its table.
+// word in the first, which has an even address. Only the mode takes one, at the end of its table,
+// and the stop button, which stands apart from the tables.
 must not panic
 
 import ./frame { Pdu }
@@ -10,6 +11,9 @@ import ./rules { value_at, word_at }
 import ./units { KilogramsPerHour, LitersPerHour, Percent }
 
 const dosing_rate_address = 2
+
+// Any other span that covers the button runs past the holding table, and is refused for that.
+const stop_button = Span { start: 10, count: 1 }
 
 // The state that all connections share.
 pub type Device {
@@ -86,11 +90,17 @@ pub fn Device.answer(edit self, reading: Percent, request: Pdu) -> Pdu {
 
 fn carry_out(edit mill: Mill, moisture: Percent, request: Pdu) -> Pdu fails Exception {
   match modbus.parse_request(request) {
+    :read_holding(span) if span == stop_button => modbus.read_reply(request[0], [0, 0])
     :read_holding(span) =>
       modbus.read_reply(request[0], read(holding_registers(mill, moisture), span))
     :read_input(span) => modbus.read_reply(request[0], read(input_registers(mill, moisture), span))
     :write(change) => {
-      write(edit mill, moisture, change)
+      if change.span == stop_button {
+        write_stop_button(edit mill, change.contents)
+      } else {
+        write(edit mill, moisture, change)
+      }
+
       modbus.write_reply(request)
     }
   }
@@ -155,6 +165,19 @@ fn write(edit mill: Mill, moisture: Percent, change: Write) fails Exception {
   covers_rate = start <= 2 * dosing_rate_address < end
   if covers_rate and mode is :automatic { fail Exception.illegal_data_value }
   if not mill.change(setpoints, mode) { fail Exception.illegal_data_value }
+}
+
+// A stop is held to the mill's limits like any write to the rate, so it's refused if they don't
+// allow 0. NOTES.md has a question about that.
+fn write_stop_button(edit mill: Mill, contents: [u8]) fails Exception {
+  match contents {
+    [0, 0] => {}  // The button was let go.
+    [0, 1] => {
+      stopped = Setpoints { ..mill.setpoints, dosing_rate: 0 }
+      if not mill.change(stopped, :manual) { fail Exception.illegal_data_value }
+    }
+    else => fail Exception.illegal_data_value
+  }
 }
 
 // Returns where a span's bytes start and end, if it covers only whole values that exist. Reads

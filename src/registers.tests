@@ -3,9 +3,9 @@ import ./wire { hex }
 
 // In hex, the target is 0002 7100, and may go from 0002 22e0 to 0002 bf20. The dosing rate is
 // 0006 ddd0, and may go from 0000 c350 to 0012 4f80. The flow is 0, and may go up to 0001 86a0.
-fn new_mill() -> Mill {
+fn new_mill(min_dosing: LitersPerHour = 50) -> Mill {
   limits = Limits {
-    min: Setpoints { target_moisture: 14, dosing_rate: 50 },
+    min: Setpoints { target_moisture: 14, dosing_rate: min_dosing },
     max: Setpoints { target_moisture: 18, dosing_rate: 1_200, wheat_flow: 100_000 },
   }
 
@@ -190,8 +190,8 @@ test "a write's count and length are checked before its address" {
 
 // A device in automatic, with a target of 16% and a flow of 10000. Its need is 0007 441e at a
 // moisture of 12%, and 0005 7317 at 13%.
-fn automatic_device() -> Device {
-  var device = Device(new_mill(), none)
+fn automatic_device(min_dosing: LitersPerHour = 50) -> Device {
+  var device = Device(new_mill(min_dosing), none)
   expect device.answer(12, hex("10 0004 0003 06 0000 2710 0001")) == hex("10 0004 0003")
   device
 }
@@ -268,4 +268,99 @@ test "going to manual keeps the rate that's in force at that moment, unless it w
     expect device.answer(12, hex(later)) == hex(later)[..5]
     expect device.answer(12, hex("04 0004 0004")) == hex("04 08 {rate} 0000 0000")
   }
+}
+
+// ## The stop button
+
+// A device that's dosing for a flow of 10000, in this mode.
+fn running_device(mode: Mode, min_dosing: LitersPerHour) -> Device {
+  var device = automatic_device(min_dosing)
+  expect device.answer(12, hex("06 0006 {mode.code.hex(4)}"))[0] == 6
+  device
+}
+
+// A write to the button, by each of the two functions.
+fn each_button_write(value: Str) -> List<u8> {
+  hex(each("06 000a {value}", "10 000a 0001 02 {value}"))
+}
+
+test "a stop goes to manual with a rate of 0, and keeps the target and the flow" {
+  var device = running_device(each(Mode.all), min_dosing: 0)
+  stop = each_button_write("0001")
+  expect device.answer(12, stop) == stop[..5]
+  expect device.answer(12, hex("03 0000 0007")) == hex("03 0e 0002 7100 0000 0000 0000 2710 0000")
+}
+
+test "after a stop, only a rate or going to automatic starts the water" {
+  var device = running_device(each(Mode.all), min_dosing: 0)
+  expect device.answer(12, hex("06 000a 0001")) == hex("06 000a 0001")
+  for later in [
+    "06 000a 0000",
+    "06 0006 0000",
+    "10 0000 0002 04 0002 8488",
+    "10 0004 0003 06 0000 4e20 0000",
+  ] {
+    expect device.answer(13, hex(later)) == hex(later)[..5]
+    expect device.answer(11, hex("04 0004 0004")) == hex("04 08 0000 0000 0000 0000")
+  }
+
+  (restart, rate) = each(("10 0002 0002 04 0007 a121", 500_001), ("06 0006 0001", 1_077_844))
+  expect device.answer(12, hex(restart)) == hex(restart)[..5]
+  expect device.answer(12, hex("03 0002 0002")) == hex("03 04 {rate.hex(8)}")
+}
+
+test "a stop is an illegal value if the lowest dosing rate is above 0, and the mode stays" {
+  var device = running_device(each(Mode.all), min_dosing: each(0.001, 50))
+  before = device.mill
+  stop = each_button_write("0001")
+  expect device.answer(12, stop) == [stop[0] | 0x80, 3]
+  expect device.mill == before
+}
+
+test "letting the button go is confirmed and changes nothing, whatever the limits" {
+  var device = running_device(each(Mode.all), min_dosing: each(0, 50))
+  before = device.mill
+  release = each_button_write("0000")
+  expect device.answer(13, release) == release[..5]
+  expect device.mill == before
+}
+
+test "any other value for the button is an illegal value" {
+  var device = running_device(each(Mode.all), min_dosing: 0)
+  before = device.mill
+  request = each_button_write(each("0002", "0100", "0101", "ffff"))
+  expect device.answer(12, request) == [request[0] | 0x80, 3]
+  expect device.mill == before
+}
+
+test "the button reads as 0, even right after a stop" {
+  var device = running_device(each(Mode.all), min_dosing: 0)
+  expect device.answer(12, hex("03 000a 0001")) == hex("03 02 0000")
+  expect device.answer(12, hex("06 000a 0001")) == hex("06 000a 0001")
+  expect device.answer(12, hex("03 000a 0001")) == hex("03 02 0000")
+}
+
+test "the button with any other register is an illegal address, and so are its neighbors" {
+  for start in 0..=12 {
+    for count in 1..=123 {
+      if start + count <= 7 or (start, count) == (10, 1) { continue }
+      span = "{start.hex(4)} {count.hex(4)}"
+      expect ask("03 {span}") == hex("83 02")
+      expect ask("10 {span} {(2 * count).hex(2)} {"0001".repeat(count)}") == hex("90 02")
+    }
+  }
+
+  for address in ["0007", "0008", "0009", "000b", "010a", "0a00"] {
+    expect ask("06 {address} 0001") == hex("86 02")
+  }
+
+  expect ask("04 000a 0001") == hex("84 02")
+}
+
+test "a stop of the wrong length is an illegal value, and stops nothing" {
+  var device = running_device(:automatic, min_dosing: 0)
+  before = device.mill
+  request = hex(each("06 000a 01", "06 000a 0001 00", "10 000a 0001 01 01", "10 000a 0001 04 0001"))
+  expect device.answer(12, request) == [request[0] | 0x80, 3]
+  expect device.mill == before
 }
