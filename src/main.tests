@@ -358,6 +358,126 @@ test "while panels change the flow and the mode, each reply is of one instant" {
   })
 }
 
+// ## The stop button
+
+// A server whose limits allow a rate of 0, as in README.md.
+fn with_stoppable_server(more_options: Str, scenario: fn()) {
+  arguments =
+    "{listen} --min-target 14 --max-target 18 --min-dosing 0 --max-dosing 1200 {more_options}"
+  scenarios.run(main, settings: arguments.words().list(), scenario)
+}
+
+fn press_stop(connection: Str = "panel") {
+  expect ask(connection, "06 000a 0001") == hex("06 000a 0001")
+}
+
+fn let_go(connection: Str = "panel") {
+  expect ask(connection, "06 000a 0000") == hex("06 000a 0000")
+}
+
+test "an operator stops the water, and starts it again" {
+  with_stoppable_server("--fixed-moisture 12", () => {
+    // A stop in manual.
+    write(0, [160_000, 450_000, 10_000])
+    press_stop()
+    expect holding() == [160_000, 0, 10_000, 0]
+    expect input() == [120_000, 476_190, 0, 0]
+    expect ask("panel", "03 000a 0001") == hex("03 02 0000")
+
+    // A stop in automatic, by function 16.
+    write(6, [1])
+    expect holding() == [160_000, 476_190, 10_000, 1]
+    expect ask("panel", "10 000a 0001 02 0001") == hex("10 000a 0001")
+    expect holding() == [160_000, 0, 10_000, 0]
+
+    // The water stays off as the need changes.
+    write(4, [20_000])
+    write(0, [165_000])
+    expect input() == [120_000, 1_077_844, 0, 0]
+    press_stop()
+    expect input() == [120_000, 1_077_844, 0, 0]
+
+    // Nothing latches, and letting go changes nothing.
+    write(6, [1])
+    let_go()
+    expect holding() == [165_000, 1_077_844, 20_000, 1]
+
+    // Nor does a refusal.
+    for (request, refusal) in [
+      ("06 000a 0002", "86 03"),
+      ("06 000a 0100", "86 03"),
+      ("06 0009 0001", "86 02"),
+      ("06 000b 0001", "86 02"),
+      ("10 000a 0002 04 0001 0000", "90 02"),
+      ("03 0009 0002", "83 02"),
+      ("03 0000 000b", "83 02"),
+      ("04 000a 0001", "84 02"),
+    ] {
+      expect ask("panel", request) == hex(refusal)
+      expect holding() == [165_000, 1_077_844, 20_000, 1]
+    }
+
+    // Another panel sees a stop, and starts the water before the button is let go.
+    press_stop()
+    expect input("other") == [120_000, 1_077_844, 0, 0]
+    write(2, [300_000], "other")
+    let_go()
+    expect holding() == [165_000, 300_000, 20_000, 0]
+  })
+}
+
+test "the water stays off after a stop, as the moisture drifts" {
+  with_stoppable_server("", () => {
+    write(0, [160_000])
+    write(4, [10_000, 1])
+    press_stop()
+    var needs_seen = Set<Int>()
+    for _ in 0..10 {
+      wait(50s)
+      values = input()
+      expect values[1..] == [usual_need(values[0]), 0, 0]
+      needs_seen.add(values[1])
+    }
+
+    expect needs_seen.size > 5
+  })
+}
+
+test "a stop isn't undone by panels that write the flow, go to manual or let go at the same time" {
+  with_stoppable_server("--fixed-moisture 12", () => {
+    write(0, [160_000])
+    write(4, [10_000, 1])
+    _ = simulate(only: [], () => tasks.map_index(4, i => {
+      panel = "panel-{i}"
+      match i {
+        0 => {
+          press_stop(panel)
+          expect input(panel) is [120_000, 476_190 | 952_381, 0, 0]
+        }
+        1 => write(4, [20_000, 0], panel)
+        2 => let_go(panel)
+        else => {
+          expect holding(panel) is [160_000, 476_190, 10_000, 1]
+            | [160_000, 476_190, 20_000, 0]
+            | [160_000, 0, 10_000 | 20_000, 0]
+        }
+      }
+    }))
+
+    expect holding() == [160_000, 0, 20_000, 0]
+  })
+}
+
+test "with --min-dosing above 0, a stop is refused and the water keeps running" {
+  with_dosing_server("--fixed-moisture 12", () => {
+    write(0, [160_000])
+    write(4, [10_000, 1])
+    expect ask("panel", "06 000a 0001") == hex("86 03")
+    let_go()
+    expect holding() == [160_000, 476_190, 10_000, 1]
+  })
+}
+
 // ## Options
 
 test "the setpoints start at the configured values, or else at their lowest" {

@@ -8,6 +8,7 @@ import struct
 import subprocess
 from concurrent.futures import ThreadPoolExecutor
 from fractions import Fraction
+from threading import Event
 
 PORT = int(os.environ["PORT"])
 OPTIONS = "--min-target 0 --max-target 100 --min-dosing 0 --max-dosing 4294967.295".split()
@@ -126,6 +127,35 @@ def check_largest_needs():
         assert panel.ask(READ_INPUTS)[6:] == struct.pack(">III", 0xFFFF_FFFF, 0xFFFF_FFFF, 1)
 
 
+def check_stop_from_the_largest_rate():
+    """Panels keep writing the flow and letting the button go, while one of them stops the water."""
+    automatic = struct.pack(">BHHBIH", 16, 4, 3, 6, 0xFFFF_FFFF, 1)
+    flow = struct.pack(">BHHBI", 16, 4, 2, 4, 0xFFFF_FFFF)
+    stop, let_go = struct.pack(">BHH", 6, 10, 1), struct.pack(">BHH", 6, 10, 0)
+    running = struct.pack(">BBIIIH", 3, 14, 1_000_000, 0xFFFF_FFFF, 0xFFFF_FFFF, 1)
+    stopped = struct.pack(">BBIIIH", 3, 14, 1_000_000, 0, 0xFFFF_FFFF, 0)
+    read = struct.pack(">BHH", 3, 0, 7)
+    confirmed = Event()
+
+    def write_and_watch(number):
+        panel = Panel()
+        for turn in range(ROUNDS):
+            if (number, turn) == (0, ROUNDS // 2):
+                assert panel.ask(stop) == stop
+                confirmed.set()
+            write = flow if turn % 2 else let_go
+            assert panel.ask(write) == write[:5]
+            allowed = [stopped] if confirmed.is_set() else [running, stopped]
+            assert panel.ask(read) in allowed
+
+    panel = Panel()
+    for write in [struct.pack(">BHHBI", 16, 0, 2, 4, 1_000_000), automatic]:
+        assert panel.ask(write) == write[:5]
+    assert panel.ask(read) == running
+    with ThreadPoolExecutor(PANELS) as pool:
+        list(pool.map(write_and_watch, range(PANELS)))
+
+
 def check_largest_requests_in_a_stream():
     """Sends one under each transaction ID, without waiting for the replies."""
     panel = Panel()
@@ -148,6 +178,7 @@ def main():
         check_largest_values()
         check_automatic_dosing()
         check_largest_needs()
+        check_stop_from_the_largest_rate()
         check_largest_requests_in_a_stream()
         server.terminate()
         assert server.wait(timeout=10) == 0
