@@ -48,19 +48,39 @@ pub fn Device.answer(edit self, reading: Percent, request: Pdu) -> Pdu {
   }
 
   claim if code == 0 and request[0] == 3 {
-    rules.has_read_layout(result, request) and every address in [0, 2, 4, 6] {
+    rules.has_read_layout(result, request) and every address in [0, 2, 4, 6, 10] {
       rules.shows(result, request, address, rules.holding(before, moisture, address))
     }
   }
 
-  // **Writes.** Any other write is confirmed, stores exactly what was sent and keeps the rest.
-  // Only an automatic rate moves by itself.
-  claim if code == 0 and request[0] is 6 | 16 {
-    result == request[..5] and every address in [0, 2, 4, 6] {
+  // **Writes.** Any other write is confirmed. Unless it's a stop, it stores exactly what was sent
+  // and keeps the rest. Only an automatic rate moves by itself.
+  claim if code == 0 and request[0] is 6 | 16 { result == request[..5] }
+  claim if code == 0 and request[0] is 6 | 16 and not rules.is_stop(request) {
+    every address in [0, 2, 4, 6] {
       (address == 2 and @mill.mode is :automatic)
         or rules.holding(@mill, moisture, address)
           == rules.sent_or_kept(before, moisture, request, address)
     }
+  }
+
+  // **Stopping.** A stop that's confirmed turns the water off. It stays off, and reads as 0, until
+  // a write that's confirmed sets a rate or goes to automatic.
+  claim if rules.is_stop(request) and result[0] == request[0] { rules.is_stopped(@mill) }
+  claim if rules.is_stopped(before) and not rules.is_stopped(@mill) {
+    request[0] is 6 | 16
+      and result[0] == request[0]
+      and (rules.covers(request, 2) or rules.writes(request, 6, 1))
+  }
+
+  claim if rules.is_stopped(before) and result[0] == 3 { rules.shows(result, request, 2, 0) }
+  claim if rules.is_stopped(before) and result[0] == 4 { rules.shows(result, request, 4, 0) }
+
+  // **The button.** It never changes the target or the flow, and only a stop changes anything.
+  claim if rules.covers(request, 10) {
+    @mill.setpoints.target_moisture == before.setpoints.target_moisture
+      and @mill.setpoints.wheat_flow == before.setpoints.wheat_flow
+      and (rules.is_stop(request) or @mill == before)
   }
 
   // **Harm.** Whatever a client sends, it can't move the limits, change a setpoint without being
@@ -73,12 +93,14 @@ pub fn Device.answer(edit self, reading: Percent, request: Pdu) -> Pdu {
     or rules.carries(request, @mill.setpoints.wheat_flow.units)
 
   // Nor can it switch the mode with a write that's aimed at something else.
-  claim @mill.mode == before.mode or rules.covers(request, 6)
+  claim @mill.mode == before.mode or rules.covers(request, 6) or rules.is_stop(request)
 
-  // Nor can it jolt the water: a manual rate was in force just before, or else was sent whole.
+  // Nor can it jolt the water: a manual rate was in force just before, was sent whole, or is the
+  // 0 of a stop.
   claim if @mill.mode is :manual {
     @mill.setpoints.dosing_rate.units == rules.rate(before, moisture)
       or (rules.covers(request, 2) and rules.carries(request, @mill.setpoints.dosing_rate.units))
+      or (rules.is_stop(request) and @mill.setpoints.dosing_rate == 0)
   }
 
   claim never panics  // A panic here would end the server for every panel.

@@ -66,7 +66,8 @@ pub spec fn holding(mill: Mill, moisture: Int, address: Int) -> Int {
     0 => mill.setpoints.target_moisture.units
     2 => rate(mill, moisture)
     4 => mill.setpoints.wheat_flow.units
-    else => if mill.mode is :manual { 0 } else { 1 }
+    6 => if mill.mode is :manual { 0 } else { 1 }
+    else => 0  // the stop button
   }
 }
 
@@ -77,6 +78,11 @@ pub spec fn input(mill: Mill, moisture: Int, address: Int) -> Int {
     4 => rate(mill, moisture)
     else => status(mill, moisture)
   }
+}
+
+// Whether the water is off, whatever the moisture.
+pub spec fn is_stopped(mill: Mill) -> Bool {
+  mill.mode is :manual and mill.setpoints.dosing_rate.units == 0
 }
 
 // ## Requests
@@ -99,9 +105,10 @@ spec fn is_well_formed(request: [u8]) -> Bool {
 spec fn covers_whole_values(request: [u8]) -> Bool {
   end = start(request) + count(request)
   match function(request) {
-    3 | 16 => start(request) is 0 | 2 | 4 | 6 and end is 2 | 4 | 6 | 7
+    3 | 16 => (start(request) is 0 | 2 | 4 | 6 and end is 2 | 4 | 6 | 7)
+      or (start(request) == 10 and end == 11)
     4 => start(request) is 0 | 2 | 4 | 6 and end is 2 | 4 | 6 | 8
-    else => start(request) == 6
+    else => start(request) is 6 | 10
   }
 }
 
@@ -115,8 +122,15 @@ pub spec fn covers(request: [u8], address: Int) -> Bool {
 pub spec fn sent(write: [u8], address: Int) -> Int {
   if function(write) == 6 { return word_at(write, 3) }
   at = 6 + 2 * (address - start(write))
-  if address == 6 { word_at(write, at) } else { value_at(write, at) }
+  if address is 6 | 10 { word_at(write, at) } else { value_at(write, at) }
 }
+
+// Whether a request writes this value to this address.
+pub spec fn writes(request: [u8], address: Int, value: Int) -> Bool {
+  function(request) is 6 | 16 and covers(request, address) and sent(request, address) == value
+}
+
+pub spec fn is_stop(request: [u8]) -> Bool { writes(request, 10, 1) }
 
 // What a write sends for this address, or else what was there just before it.
 pub spec fn sent_or_kept(mill: Mill, moisture: Int, write: [u8], address: Int) -> Int {
@@ -125,6 +139,9 @@ pub spec fn sent_or_kept(mill: Mill, moisture: Int, write: [u8], address: Int) -
 
 spec fn has_legal_values(mill: Mill, moisture: Int, write: [u8]) -> Bool {
   (low, high) = (mill.limits.min, mill.limits.max)
+  if is_stop(write) { return low.dosing_rate.units == 0 }
+  if covers(write, 10) { return sent(write, 10) == 0 }
+
   target = sent_or_kept(mill, moisture, write, 0)
   flow = sent_or_kept(mill, moisture, write, 4)
   mode = sent_or_kept(mill, moisture, write, 6)
@@ -154,9 +171,9 @@ pub spec fn has_read_layout(reply: [u8], read: [u8]) -> Bool {
 // Whether a reply has this value for the one at this address, if the read asked for that.
 pub spec fn shows(reply: [u8], read: [u8], address: Int, value: Int) -> Bool {
   at = 2 + 2 * (address - start(read))
-  is_mode = function(read) == 3 and address == 6
+  is_one_register = function(read) == 3 and address is 6 | 10
   not covers(read, address)
-    or value == (if is_mode { word_at(reply, at) } else { value_at(reply, at) })
+    or value == (if is_one_register { word_at(reply, at) } else { value_at(reply, at) })
 }
 
 // Whether all four bytes of a value are in a write, as its first value, its second or its third.
