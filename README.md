@@ -1,7 +1,7 @@
 # Wheat Tempering Register Server
 
 A Modbus TCP server for a flour mill's wheat moisture reading and water dosing setpoints.
-It can dose the water automatically from the wheat flow, and refuses any request that would touch half of a two-register value. The moisture is made up.
+It can dose the water automatically from the wheat flow, has a stop button for the water, and refuses any request that would touch half of a two-register value. The moisture is made up.
 
 ## Running it
 
@@ -35,7 +35,7 @@ END
 
 ## The register map
 
-Each value but the mode is an unsigned 32-bit integer, with its **high word first** and each word's high byte first. Addresses count from 0, as they do on the wire.
+Each value but the mode and the stop button is an unsigned 32-bit integer, with its **high word first** and each word's high byte first. Addresses count from 0, as they do on the wire.
 
 | Registers | Value | One count is | Example |
 |-|-|-|-|
@@ -47,12 +47,15 @@ Each value but the mode is an unsigned 32-bit integer, with its **high word firs
 | Holding 2 and 3 | Water dosing rate | 0.001 L/h | 450000 is 450 L/h |
 | Holding 4 and 5 | Wheat flow | 1 kg/h | 10000 is 10000 kg/h |
 | Holding 6 | Mode | | 0 is manual, and 1 is automatic |
+| Holding 10 | Stop button | | Write 1 to stop the water. Writing 0 changes nothing, and it always reads as 0 |
+
+Holding 7 to 9 aren't in the map, so the button is read or written only by itself.
 
 | Function | What it accepts |
 |-|-|
 | 03, Read Holding Registers | Any run of whole values |
 | 04, Read Input Registers | Any run of whole values |
-| 06, Write Single Register | The mode, which is the only value that's whole in one register |
+| 06, Write Single Register | The mode or the stop button, which are the only values that are whole in one register |
 | 16, Write Multiple Registers | Any run of whole values |
 
 A refused request changes nothing, and gets the first of these exceptions that applies:
@@ -62,7 +65,7 @@ A refused request changes nothing, and gets the first of these exceptions that a
 | 01, illegal function | It's any other function |
 | 03, illegal data value | Its length or byte count is wrong, or its count of registers isn't 1 to 125 for a read or 1 to 123 for a write |
 | 02, illegal data address | It reads or writes half of a value, or a register that isn't in the map |
-| 03, illegal data value | A setpoint in it is outside the mill's limits, its mode isn't 0 or 1, or it covers the dosing rate and the mode would be automatic after it |
+| 03, illegal data value | A setpoint in it is outside the mill's limits, its value for the mode or the button isn't 0 or 1, it covers the dosing rate and the mode would be automatic after it, or it's a stop and `--min-dosing` is above 0 |
 
 ## Automatic dosing
 
@@ -71,6 +74,12 @@ The need, in L/h, is flow × (target − moisture) / (100 − target), with both
 In automatic, the dosing rate is the need, held within the dosing limits. It follows the moisture, the target and the flow with no further write. **A flow of 0 still gets `--min-dosing`,** with status 2 unless that's 0.
 
 Going back to manual keeps the rate that was in force just before that request, unless the same request writes a rate. In manual, only a write to the rate changes it.
+
+## Stopping the water
+
+Writing 1 to holding register 10 is a stop. From either mode, it sets the mode to manual and the dosing rate to 0, and counts as a write to the rate. The target and the flow stay as they are. Nothing latches, so writing a rate or going to automatic starts the water again.
+
+**The button only works with `--min-dosing 0`.** With any higher limit, a rate of 0 isn't allowed, so a stop gets exception 03 and the water keeps running. NOTES.md has an open question about that.
 
 ## What's proved
 
@@ -84,7 +93,9 @@ For every request, from its function code to its last byte:
 - It's refused exactly when the table above says so, with that exception, and then nothing changes. So no write touches half of a value.
 - Any other read gets the whole, current values that it asked for. They all go by one set of setpoints and mode, and by one moisture: the fixed one, or else a reading that's taken once the request has arrived.
 - The need, the status and the automatic dosing rate that it gets are exactly as described above, and that rate is within the dosing limits.
-- Any other write stores exactly what was sent, and leaves a value that it doesn't cover alone, apart from an automatic rate. So going to manual without writing a rate never moves the rate.
+- Any other write is confirmed. Unless it's to the stop button, it stores exactly what was sent, and leaves a value that it doesn't cover alone, apart from an automatic rate. So going to manual without writing a rate never moves the rate.
+- A stop that's confirmed leaves the mill in manual with a rate of 0. The rate then reads 0 in both tables, whatever the moisture, the target and the flow do, until a confirmed write sets a rate or goes to automatic.
+- The button never changes the target or the flow, and letting it go changes nothing at all.
 - Answering it can't crash the server, or change the limits or the fixed moisture.
 
 For every command line, once its options have been read as numbers:
