@@ -24,7 +24,7 @@
 - A header whose protocol ID isn't 0, or whose length isn't 2 to 262, closes the connection with no reply. That's 8 over Modbus's limit, so that a write of 124 to 127 registers gets exception 03.
 - A connection is closed after 10 minutes of silence, or if one request takes over 10 seconds to arrive. A request that only partly arrived changes nothing.
 - A panel that stops reading its replies holds up no other panel. Once its replies have backed up, its later requests wait, and after a minute of that it's disconnected and they're dropped.
-- A write that had to wait is carried out, even over another panel's newer one. That includes a stop, so a rate that had to wait starts the water again.
+- A write that had to wait is carried out, even over another panel's newer one. So a rate, or a switch to automatic, that had to wait starts the water again after a newer stop.
 - A full server drops no idle panel for a new one. A connection counts as a panel once it has sent a request.
 - A full server may drop a connection that has never sent anything, to let a new one in.
 - SIGTERM stops the server within 4 seconds, whatever the panels are doing.
