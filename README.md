@@ -90,19 +90,22 @@ For every connection, however its bytes are split:
 - Until a read or a send fails, each request is carried out and gets one reply, in order. That has the request's transaction ID and unit ID, protocol ID 0 and the right length.
 
 For every request, from its function code to its last byte:
-- It's refused exactly when the table above says so, with that exception, and then nothing changes. So no write touches half of a value.
-- Any other read gets the whole, current values that it asked for. They all go by one set of setpoints and mode, and by one moisture: the fixed one, or else a reading that's taken once the request has arrived.
-- The need, the status and the automatic dosing rate that it gets are exactly as described above, and that rate is within the dosing limits.
-- Any other write is confirmed. Unless it's to the stop button, it stores exactly what was sent, and leaves a value that it doesn't cover alone, apart from an automatic rate. So going to manual without writing a rate never moves the rate.
-- A stop that's confirmed leaves the mill in manual with a rate of 0. The rate then reads 0 in both tables, whatever the moisture, the target and the flow do, until a confirmed write sets a rate or goes to automatic.
+- It's refused exactly when the table of exceptions says so, with that exception, and then nothing changes. So no write touches half of a value.
+- A read that isn't refused gets the whole, current values that it asked for. They all go by one set of setpoints and mode, and by one moisture: the fixed one, or else a reading that's taken once the request has arrived.
+- The need, the status and the automatic dosing rate in a reply are exactly as described above, and that rate is within the dosing limits.
+- A write that isn't refused is confirmed. Unless it's to the stop button, it stores exactly what was sent, and leaves a value that it doesn't cover alone, apart from an automatic rate. So going to manual without writing a rate never moves the rate.
+- With `--min-dosing 0`, a stop leaves the mill in manual with a rate of 0. With any higher limit, it's refused.
+- After a stop that isn't refused, the rate reads 0 in both the holding and the input registers, whatever the moisture, the target and the flow do. That lasts until the server carries out a write that sets a rate or goes to automatic, even one that was sent before the stop and held up.
 - The button never changes the target or the flow, and letting it go changes nothing at all.
-- Answering it can't crash the server, or change the limits or the fixed moisture.
+- No request can crash the code that answers it, or change the limits or the fixed moisture.
 
 For every command line, once its options have been read as numbers:
 - There's one set of limits and starting values, and they're the ones that were given. So is any fixed moisture, and the server starts in manual with a flow of 0. A starting value is refused exactly when it's outside its limits.
 - The setpoints are always within those limits.
 
 It's also proved that the made-up moisture is from 11% to 13%. And by weight, the need is within half a count of the water that brings the wheat to its target, unless it's too large for its registers or the wheat is already wetter than that.
+
+The proofs cover one run of the server. **A restart forgets a stop,** so with `--start-dosing` above 0 it starts the water again.
 
 The proofs about connections start at the bytes that Stet's listener hands over, and end at the bytes that it's given to send. They don't say that a reply arrives, so a write whose connection fails may be stored without being confirmed. They also take it from Stet that requests from different panels take effect one at a time.
 
