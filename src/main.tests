@@ -2,7 +2,7 @@
 import net
 import tasks
 import server/scenarios {
-  Reply, checkpoint, close, run_command, send_sigterm, start, wait, write_bytes,
+  Reply, checkpoint, close, day, run_command, send_sigterm, start, wait, write_bytes,
 }
 import ./wire { hex }
 
@@ -90,6 +90,7 @@ test "a web browser gets no reply" {
 fn ask(connection: Str, request: Str) -> List<u8> {
   length = hex(request).size + 1
   reply = send(connection, hex("0001 0000 {length.hex(4)} 01 {request}"))
+  expect reply != []
   expect reply.starts_with(hex("0001 0000 {(reply.size - 6).hex(4)} 01"))
   reply[7..]
 }
@@ -475,6 +476,35 @@ test "with --min-dosing above 0, a stop is refused and the water keeps running" 
     expect ask("panel", "06 000a 0001") == hex("86 03")
     let_go()
     expect holding() == [160_000, 476_190, 10_000, 1]
+  })
+}
+
+// ## A quiet button
+
+const stop_frame = hex("0001 0000 0006 01 06 000a 0001")
+
+test "a stop is confirmed after a long silence, even as a connection's first request" {
+  with_stoppable_server("--fixed-moisture 12", () => {
+    write(0, [160_000, 450_000, 10_000])
+    write(6, [1])
+    expect holding() == [160_000, 476_190, 10_000, 1]
+    expect not is_closed("unused")  // This opens it, and sends nothing.
+
+    wait(each(11m, day * 30))
+    press_stop(each("panel", "unused"))
+    expect holding() == [160_000, 0, 10_000, 0]
+  })
+}
+
+test "a stop that stalls after a long silence gets 10 seconds, and changes nothing" {
+  with_stoppable_server("--fixed-moisture 12", () => {
+    write(0, [160_000, 450_000, 10_000])
+    wait(11m)
+    waiting = write_bytes("panel", stop_frame[..stop_frame.size - 1], 9900ms)
+    expect not waiting.is_closed() and waiting.bytes() == []
+    ending = write_bytes("panel", [], 200ms)
+    expect ending.is_closed() and ending.bytes() == []
+    expect holding("other") == [160_000, 450_000, 10_000, 0]
   })
 }
 
