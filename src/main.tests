@@ -508,6 +508,40 @@ test "a stop that stalls after a long silence gets 10 seconds, and changes nothi
   })
 }
 
+// A panel acts after a silence of a second, doubled this many times. That's up to two years.
+data QuietTurn { panel: PanelNumber, doublings: Doublings, act: QuietAct }
+
+type PanelNumber = Int where 0 <= it < 3
+type Doublings = Int where 0 <= it <= 26
+type QuietAct = starts_water | stops_water | is_refused
+
+test "while the server has room, no silence costs a panel its next request" (
+  turns: [QuietTurn; 4],
+) {
+  with_stoppable_server("", () => {
+    for number in 0..3 { expect not is_closed("panel-{number}") }
+
+    var rate = 0
+    for turn in turns {
+      wait(1s * (1 << turn.doublings), jumps: 2)
+      panel = "panel-{turn.panel}"
+      match turn.act {
+        :starts_water => {
+          rate = 450_000
+          write(2, [rate], panel)
+        }
+        :stops_water => {
+          rate = 0
+          press_stop(panel)
+        }
+        :is_refused => { expect ask(panel, "07") == hex("87 01") }
+      }
+
+      expect holding(panel) == [140_000, rate, 0, 0]
+    }
+  })
+}
+
 // ## Options
 
 test "the setpoints start at the configured values, or else at their lowest" {
