@@ -14,6 +14,7 @@
 8. Going to manual without writing a rate never moves the rate, even if the same request changes the flow. In manual, only a write to the rate changes it. A stop counts as a write to the rate.
 9. Once a stop has been confirmed, the dosing rate reads 0 until a later write sets a rate or goes to automatic, whatever the moisture, the target and the flow do.
 10. The stop button never changes the target or the flow, and letting it go changes nothing at all.
+11. While the server has room, a connected panel's stop is answered, however long that panel has been silent.
 
 ## Other rules
 - A read of half of a value is refused with exception 02, and so is function 06 on half of a value.
@@ -22,7 +23,8 @@
 - The server answers to every unit ID, including 0, and repeats it in the reply.
 - A connection's requests are answered in order, and it stays open after an exception.
 - A header whose protocol ID isn't 0, or whose length isn't 2 to 262, closes the connection with no reply. That's 8 over Modbus's limit, so that a write of 124 to 127 registers gets exception 03.
-- A connection is closed after 10 minutes of silence, or if one request takes over 10 seconds to arrive. A request that only partly arrived changes nothing.
+- Silence between requests, or before the first, closes a connection only when the server is full. One whose other end has vanished may still be closed.
+- A connection is closed if one request takes over 10 seconds to arrive. A request that only partly arrived changes nothing.
 - A panel that stops reading its replies holds up no other panel. Once its replies have backed up, its later requests wait, and after a minute of that it's disconnected and they're dropped.
 - A write that had to wait is carried out, even over another panel's newer one. So a rate, or a switch to automatic, that had to wait starts the water again after a newer stop.
 - A full server drops no idle panel for a new one. A connection counts as a panel once it has sent a request.

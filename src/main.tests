@@ -683,15 +683,12 @@ test "a panel may be silent for minutes between requests, but not in the middle 
     wait(9m)
     expect not is_closed("quiet")
     wait(1m)
-    expect is_closed("quiet")
+    expect not is_closed("quiet")
   })
 }
 
-test "a panel that connects and never sends anything gets 10 minutes too" {
-  with_server(() => {
-    expect not write_bytes("mute", [], 9m + 59s).is_closed()
-    expect write_bytes("mute", [], 2s).is_closed()
-  })
+test "a panel that connects and never sends anything stays connected" {
+  with_server(() => { expect not write_bytes("mute", [], 11m).is_closed() })
 }
 
 // A frame that sets both setpoints, its reply, and what a read gets before and after it.

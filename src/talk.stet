@@ -14,7 +14,8 @@ import ./rules
 pub shared port Shared = Device { answer }
 
 pub const options: listener.Options = listener.Options {
-  idle_timeout: 10m,  // A panel keeps its connection open between polls.
+  // A button may go unpressed for months. TCP keepalive drops a panel that has vanished.
+  idle_timeout: forever,
   request_read_timeout: 10s,
   write_timeout: 60s,
   shutdown_timeout: 4s,
