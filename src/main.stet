@@ -78,7 +78,10 @@ fn Options.mill(self) -> Mill {
 }
 
 // The exit code is 2 for a bad option, and 1 for any other failure.
-fn main() {
+fn main() { serve(max_connections: none) }
+
+// With no `max_connections`, the server holds as many as the machine allows.
+fn serve(max_connections: Int?) {
   // **No other refusal.** Once the options have been read, only `Options.mill` refuses them.
   claim if fails { cli.read<Options> failed _ or Options.mill failed _ }
 
@@ -88,7 +91,7 @@ fn main() {
     has_listened = listener.serve(
       address.host,
       address.port,
-      talk.options,
+      listener.Options { ..talk.options, max_connections },
       port => Console.line("listening on {address.line_with_port(port)}"),
       connection => talk.handle_connection(edit connection),
       talk.send_goodbye,
