@@ -1,4 +1,5 @@
 // These tests run the real main on a simulated network and clock.
+import fake_net
 import net
 import tasks
 import server/scenarios {
@@ -839,4 +840,138 @@ test "a panel that stops reading delays a shutdown by no more than 4 seconds" {
     expect since.exit_codes() == [0]
     expect checkpoint().at - since.at <= 4000
   })
+}
+
+// ## A full server
+
+const places = 6
+
+fn with_small_server(scenario: fn()) {
+  arguments = "{listen} --min-target 14 --max-target 18 --min-dosing 0 --max-dosing 1200"
+    + " --start-dosing 450"
+  scenarios.run(small_main, settings: arguments.words().list(), scenario)
+}
+
+fn small_main() -> u8 {
+  serve(max_connections: places) catch _ { panic("the options are good") }
+  0
+}
+
+// By default, a listener has other rules for each kind of address.
+table Origin   | address: Str {
+  this_machine | "127.0.0.1"
+  private      | "192.168.0.7"
+  public       | "8.8.8.8"
+}
+
+fn dial(origin: Origin = :this_machine) -> net.Conn {
+  fake_net.at(origin.address)
+  net.connect("127.0.0.1", 8090) catch _ { panic("the server is listening") }
+}
+
+// Sends bytes, and returns the first that come back within a second.
+fn exchange(socket: net.Conn, bytes: [u8]) -> List<u8> {
+  var reply = List<u8>()
+  _ = Net.write(socket, bytes)
+  _ = tasks.limit_waits(1s, () => Net.read(socket, edit reply, 1 << 16))
+  reply
+}
+
+// A read of the dosing rate, and its reply before and after a stop.
+const poll_frame = hex("0001 0000 0006 01 03 0002 0002")
+const water_on = hex("0001 0000 0007 01 03 04 0006 ddd0")
+const water_off = hex("0001 0000 0007 01 03 04 0000 0000")
+
+// The simulated network holds the replies to about 2,600 of these reads.
+fn long_reads(count: Size) -> List<u8> {
+  List.filled(count, hex("0001 0000 0006 01 04 0000 0008")).join([])
+}
+
+data Guest { origin: Origin, habit: Habit }
+
+// One that falls silent reads none of its replies.
+type Habit = polls | polls_across_packets | falls_silent(Backlog, LastWords)
+type LastWords = nothing | half_a_request | a_bad_header | a_half_close
+
+table Backlog   | reads: Size {
+  empty         | 0
+  one_read      | 1
+  just_too_long | 3_000
+  far_too_long  | 8_000
+}
+
+fn Guest.arrive(self) -> net.Conn {
+  socket = dial(@origin)
+  match @habit {
+    :polls => {}
+    :polls_across_packets => { expect Net.write(socket, poll_frame[..5]) is :sent }
+    :falls_silent(backlog, last_words) => {
+      ending = match last_words {
+        :nothing | :a_half_close => hex("")
+        :half_a_request => hex("0001 0000 0006 01 06")
+        :a_bad_header => hex("0001 0001 0006 01")
+      }
+
+      expect Net.write(socket, long_reads(backlog.reads) + ending) is :sent
+      if last_words is :a_half_close { Net.shutdown(socket) }
+    }
+  }
+
+  socket
+}
+
+// Has each guest that polls do so once, and expects this reply.
+fn poll_all(guests: [Guest], sockets: [net.Conn], reply: [u8]) {
+  for i, guest in guests {
+    bytes = match guest.habit {
+      :polls => copy poll_frame
+      :polls_across_packets => concat([poll_frame[5..], poll_frame[..5]])
+      :falls_silent(_, _) => continue
+    }
+
+    expect exchange(sockets[i], bytes) == reply
+  }
+}
+
+// The guests fill the server. After 15 seconds, as many newcomers get in as there are silent
+// guests, and no more, and every poll is answered.
+fn expect_silent_guests_give_way(guests: [Guest; places], newcomers_from: Origin) {
+  with_small_server(() => {
+    sockets = guests.map(guest => guest.arrive())
+    for pause in [1s, 2s, 2s, 2s, 2s, 2s, 2s, 2s] {
+      poll_all(guests, sockets, water_on)
+      wait(pause)
+    }
+
+    silent = guests.count(guest => guest.habit is :falls_silent(_, _))
+    newcomers = List.filled_by(silent, _ => dial(newcomers_from))
+    expect tasks.map(newcomers, socket => exchange(socket, stop_frame))
+      == List.filled(silent, stop_frame)
+    expect exchange(dial(newcomers_from), stop_frame) == []
+    poll_all(guests, sockets, if silent == 0 { water_on } else { water_off })
+  })
+}
+
+test "on a full server, every silent connection gives way to a stop, and no polling panel does" (
+  guests: [Guest; places],
+  newcomers_from: Origin,
+) {
+  expect_silent_guests_give_way(guests, newcomers_from)
+}
+
+test "one silent connection among polling panels gives way, whatever it last sent" {
+  var guests = [Guest { origin: :this_machine, habit: :polls }; places]
+  guests[0].habit = :falls_silent(each(Backlog.all), each(LastWords.all))
+  expect_silent_guests_give_way(guests, :this_machine)
+}
+
+test "one silent connection among polling panels gives way, whatever their addresses" {
+  var guests = [Guest { origin: each(Origin.all), habit: :polls }; places]
+  guests[0] = Guest { origin: each(Origin.all), habit: :falls_silent(:one_read, :nothing) }
+  expect_silent_guests_give_way(guests, each(Origin.all))
+}
+
+test "a server that's full of polling panels turns a newcomer away" {
+  guest = Guest { origin: :this_machine, habit: each(Habit.polls, Habit.polls_across_packets) }
+  expect_silent_guests_give_way([guest; places], each(Origin.all))
 }
