@@ -15,6 +15,7 @@
 9. Once a stop has been confirmed, the dosing rate reads 0 until a later write sets a rate or goes to automatic, whatever the moisture, the target and the flow do.
 10. The stop button never changes the target or the flow, and letting it go changes nothing at all.
 11. While the server has room, a connected panel's stop is answered, however long that panel has been silent.
+12. Connections that have been silent for 15 seconds never keep a new panel out. A panel that polls at least every 2 seconds and reads its replies is never dropped to make room.
 
 ## Other rules
 - A read of half of a value is refused with exception 02, and so is function 06 on half of a value.
@@ -27,8 +28,9 @@
 - A connection is closed if one request takes over 10 seconds to arrive. A request that only partly arrived changes nothing.
 - A panel that stops reading its replies holds up no other panel. Once its replies have backed up, its later requests wait, and after a minute of that it's disconnected and they're dropped.
 - A write that had to wait is carried out, even over another panel's newer one. So a rate, or a switch to automatic, that had to wait starts the water again after a newer stop.
-- A full server drops no idle panel for a new one. A connection counts as a panel once it has sent a request.
-- A full server may drop a connection that has never sent anything, to let a new one in.
+- A full server may drop any connection that has been silent for 5 seconds, that has taken that long over one request, or that hasn't yet sent a whole request. If none can be dropped, the newcomer is turned away with no reply.
+- A connection's address makes no difference to whether it's let in or dropped.
+- Dropping a connection changes neither a setpoint nor the mode.
 - SIGTERM stops the server within 4 seconds, whatever the panels are doing.
 - The moisture follows the clock alone, unless `--fixed-moisture` holds it still. The setpoints and the mode don't affect it.
 - An option that's finer than its registers can hold is refused, not rounded. Extra zeros at its end are allowed.

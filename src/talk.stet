@@ -19,6 +19,10 @@ pub const options: listener.Options = listener.Options {
   request_read_timeout: 10s,
   write_timeout: 60s,
   shutdown_timeout: 4s,
+  evict_when_full: :any_idle,
+  // There's no proxy, but this has the listener ignore addresses. Otherwise it keeps a silent
+  // connection from one address while it turns away a stop from a busier one.
+  behind_proxy: true,
   files_per_connection: 0,
   limits: tasks.Limits { cpu: :per_slice(10s), memory: 1 << 20 },
 }
