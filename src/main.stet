@@ -4,6 +4,7 @@ import cli
 import net
 import tasks
 import server/listener
+import ./crowd { Connections, Crowd }
 import ./mill { Limits, Mill, Setpoints }
 import ./moisture { Reading }
 import ./registers { Device }
@@ -87,14 +88,20 @@ fn serve(max_connections: Int?) {
 
   options = cli.read<Options>("tempering")
   address = options.listen
-  with Shared = Device(options.mill(), options.fixed_moisture) {
+  listening = listener.Options { ..talk.options, max_connections }
+  with Shared = Device(options.mill(), options.fixed_moisture),
+      Crowd = Connections(listening.effective_max_connections()) {
     has_listened = listener.serve(
       address.host,
       address.port,
-      listener.Options { ..talk.options, max_connections },
+      listening,
       port => Console.line("listening on {address.line_with_port(port)}"),
-      connection => talk.handle_connection(edit connection),
+      connection => {
+        Crowd.add(connection.socket)
+        talk.handle_connection(edit connection)
+      },
       talk.send_goodbye,
+      background: crowd.watch,
     )
     if not has_listened { tasks.quit(1) }
   }

@@ -975,3 +975,46 @@ test "a server that's full of polling panels turns a newcomer away" {
   guest = Guest { origin: :this_machine, habit: each(Habit.polls, Habit.polls_across_packets) }
   expect_silent_guests_give_way([guest; places], each(Origin.all))
 }
+
+test "a panel that stops reading is dropped, with its waiting write, only as the server fills" {
+  with_small_server(() => {
+    deaf = dial()
+    expect Net.write(deaf, long_reads(backlog_size) + write_frame) is :sent
+
+    // Connections that have come and gone don't count.
+    for _ in 0..2 * places {
+      expect send("visitor", poll_frame) == water_on
+      close("visitor")
+      wait(1s)
+    }
+
+    for number in 0..places - 2 { expect send("quiet-{number}", poll_frame) == water_on }
+    wait(40s)
+    if each(false, true) {
+      newcomers = [dial(), dial()]
+      expect tasks.map(newcomers, socket => exchange(socket, poll_frame)) == [water_on, water_on]
+      expect catch_up(deaf).1 is :malformed
+      for number in 0..places - 2 { expect holding("quiet-{number}") == [140_000, 450_000, 0, 0] }
+    } else {
+      expect catch_up(deaf).0.ends_with(write_confirmed)
+    }
+  })
+}
+
+test "a full server keeps a panel that's slowly reading a backlog of replies" {
+  with_small_server(() => {
+    slow = dial()
+    expect Net.write(slow, long_reads(backlog_size) + write_frame) is :sent
+    for number in 0..places - 1 { expect send("quiet-{number}", poll_frame) == water_on }
+
+    // The simulated network shows the server no progress until a whole write of 64 KB has been
+    // taken. test/full_server.py has a far slower reader.
+    var replies = List<u8>()
+    for _ in 0..9 {
+      wait(1s)
+      expect Net.read(slow, edit replies, 16_000) is :ok(16_000)
+    }
+
+    expect catch_up(slow).0.ends_with(write_confirmed)
+  })
+}

@@ -23,6 +23,7 @@ pub const options: listener.Options = listener.Options {
   // There's no proxy, but this has the listener ignore addresses. Otherwise it keeps a silent
   // connection from one address while it turns away a stop from a busier one.
   behind_proxy: true,
+  queues_new_callers: false,  // One in that queue would hold a place before `Crowd` had counted it.
   files_per_connection: 0,
   limits: tasks.Limits { cpu: :per_slice(10s), memory: 1 << 20 },
 }
