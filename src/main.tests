@@ -3,7 +3,7 @@ import fake_net
 import net
 import tasks
 import server/scenarios {
-  Reply, checkpoint, close, day, run_command, send_sigterm, start, wait, write_bytes,
+  Reply, checkpoint, close, day, run_command, send_sigterm, start, start_command, wait, write_bytes,
 }
 import ./wire { hex }
 
@@ -477,6 +477,52 @@ test "with --min-dosing above 0, a stop is refused and the water keeps running" 
     expect ask("panel", "06 000a 0001") == hex("86 03")
     let_go()
     expect holding() == [160_000, 476_190, 10_000, 1]
+  })
+}
+
+// ## The warning
+
+const warning = "warning: the stop button won't work, because --min-dosing is above 0\n"
+const all_but_min_dosing = "--min-target 14 --max-target 18 --max-dosing 1200 --fixed-moisture 12"
+
+// Passes `scenario` what the server printed on standard error as it started. It may print no more.
+fn with_start_up_errors(more_options: Str, scenario: fn(Str)) {
+  scenarios.run(main, autostart: false, () => {
+    server = start_command("{listen} {all_but_min_dosing} {more_options}")
+    wait(1s)
+    errors = server.stderr()
+    scenario(errors)
+    expect server.stderr() == errors
+    expect server.stdout() == "listening on 127.0.0.1:8090\n"
+  })
+}
+
+test "with --min-dosing above 0, the server warns once that the button won't work" {
+  with_start_up_errors(each("--min-dosing 50", "--min-dosing 0.001"), errors => {
+    expect errors == warning
+    write(0, [160_000, 450_000, 10_000])
+    expect ask("panel", "06 000a 0001") == hex("86 03")
+    expect holding() == [160_000, 450_000, 10_000, 0]
+  })
+}
+
+test "a starting rate above 0 gets no warning" {
+  with_start_up_errors("--min-dosing 0 --start-dosing 450", errors => {
+    expect errors == ""
+    write(0, [160_000, 450_000, 10_000])
+    press_stop()
+  })
+}
+
+test "a server that doesn't start gives no warning" {
+  with_server(() => {
+    refused = run_command("{listen} {all_but_min_dosing} --min-dosing 50 --start-dosing 10")
+    expect refused.exit_code == 2
+    expect refused.stderr.contains("--start-target or --start-dosing is outside its limits")
+    expect not refused.stderr.contains("warning")
+
+    second_copy = run_command("{listen} {all_but_min_dosing} --min-dosing 50")
+    expect second_copy.exit_code == 1 and not second_copy.stderr.contains("warning")
   })
 }
 
