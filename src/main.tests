@@ -514,6 +514,24 @@ test "a starting rate above 0 gets no warning" {
   })
 }
 
+// A dosing rate that `all_but_min_dosing` allows, in counts.
+type RateCount = Int where 0 <= it <= 1_200_000
+
+fn liters(count: RateCount) -> Text { "{count / 1000}.{(count % 1000).zero_pad(3)}" }
+
+test "either a stop works, or the server warned that it wouldn't" (
+  one: RateCount,
+  another: RateCount,
+  is_automatic: Bool,
+) {
+  options = "--min-dosing {liters(min(one, another))} --start-dosing {liters(max(one, another))}"
+  with_start_up_errors(options, errors => {
+    if is_automatic { write(4, [10_000, 1]) }
+    has_stopped = send("panel", stop_frame) == stop_frame and holding()[1] == 0
+    expect errors == if has_stopped { "" } else { warning }
+  })
+}
+
 test "a server that doesn't start gives no warning" {
   with_server(() => {
     refused = run_command("{listen} {all_but_min_dosing} --min-dosing 50 --start-dosing 10")
