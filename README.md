@@ -79,7 +79,9 @@ Going back to manual keeps the rate that was in force just before that request, 
 
 Writing 1 to holding register 10 is a stop. From either mode, it sets the mode to manual and the dosing rate to 0, and counts as a write to the rate. The target and the flow stay as they are. Nothing latches, so writing a rate or going to automatic starts the water again.
 
-**The button only works with `--min-dosing 0`.** With any higher limit, a rate of 0 isn't allowed, so a stop gets exception 03 and the water keeps running. NOTES.md has an open question about that.
+**The button only works with `--min-dosing 0`.** With any higher limit, a rate of 0 isn't allowed, so a stop gets exception 03 and the water keeps running. Such a server prints this once on standard error, before its listening line:
+
+    warning: the stop button won't work, because --min-dosing is above 0
 
 ## What's proved
 

@@ -95,7 +95,13 @@ fn serve(max_connections: Int?) {
       address.host,
       address.port,
       listening,
-      port => Console.line("listening on {address.line_with_port(port)}"),
+      port => {
+        if options.min_dosing > 0 {
+          Log.line("warning: the stop button won't work, because --min-dosing is above 0")
+        }
+
+        Console.line("listening on {address.line_with_port(port)}")
+      },
       connection => {
         Crowd.add(connection.socket)
         talk.handle_connection(edit connection)

@@ -13,6 +13,7 @@ from threading import Event
 PORT = int(os.environ["PORT"])
 OPTIONS = "--min-target 0 --max-target 100 --min-dosing 0 --max-dosing 4294967.295".split()
 OPTIONS += ["--max-flow", "4294967295"]
+WARNING = b"warning: the stop button won't work, because --min-dosing is above 0\n"
 PANELS = 32
 ROUNDS = 500
 READ_SETPOINTS = struct.pack(">BHH", 3, 0, 4)
@@ -168,7 +169,19 @@ def check_largest_requests_in_a_stream():
         sending.result()
 
 
+def check_warning_comes_first():
+    command = [os.environ["PROGRAM"], "--listen", f"127.0.0.1:{PORT}", *OPTIONS]
+    command += ["--min-dosing", "50"]
+    with subprocess.Popen(command, stdout=subprocess.PIPE, stderr=subprocess.STDOUT) as server:
+        try:
+            assert server.stdout.readline() == WARNING
+            assert server.stdout.readline() == f"listening on 127.0.0.1:{PORT}\n".encode()
+        finally:
+            server.kill()
+
+
 def main():
+    check_warning_comes_first()
     command = [os.environ["PROGRAM"], "--listen", f"127.0.0.1:{PORT}", *OPTIONS]
     server = subprocess.Popen(command, stdout=subprocess.PIPE, text=True)
     try:
