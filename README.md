@@ -71,7 +71,7 @@ A refused request changes nothing, and gets the first of these exceptions that a
 
 The need, in L/h, is flow × (target − moisture) / (100 − target), with both moistures in percent. It's rounded to the nearest count, with a half going up. It's 0 if the flow is 0 or the wheat is already at or above the target. Otherwise, a need that's too large for its registers, as at a target of 100%, counts as 4294967295.
 
-In automatic, the dosing rate is the need, held within the dosing limits. It follows the moisture, the target and the flow with no further write. **A flow of 0 still gets `--min-dosing`,** with status 2 unless that's 0.
+In automatic, the dosing rate is the need, held within the dosing limits. It follows the moisture, the target and the flow with no further write. **A flow of 0 still gets `--min-dosing`,** with status 2 unless that's 0. Automatic dosing goes on from the last flow written, even when no panel is left.
 
 Going back to manual keeps the rate that was in force just before that request, unless the same request writes a rate. In manual, only a write to the rate changes it.
 
@@ -79,9 +79,19 @@ Going back to manual keeps the rate that was in force just before that request, 
 
 Writing 1 to holding register 10 is a stop. From either mode, it sets the mode to manual and the dosing rate to 0, and counts as a write to the rate. The target and the flow stay as they are. Nothing latches, so writing a rate or going to automatic starts the water again.
 
+**Don't let a panel write the rate, or automatic, as a matter of routine.** One that sends its mode on every poll, or writes back the setpoints that it read, undoes a stop. So does such a write that was sent before the stop and held up.
+
 **The button only works with `--min-dosing 0`.** With any higher limit, a rate of 0 isn't allowed, so a stop gets exception 03 and the water keeps running. Such a server prints this once on standard error, before its listening line:
 
     warning: the stop button won't work, because --min-dosing is above 0
+
+## Connections
+
+While the server has room, it never closes a connection for silence, so a button may go unpressed for months. It may close one whose other end has vanished. A request has 10 seconds to arrive, and a panel whose unread replies have backed up is disconnected after a minute.
+
+The machine's file descriptors and memory decide how many connections fit. With 1024 descriptors, that's 704. A full server lets a new connection in if any has been silent for 15 seconds, by dropping a silent one. It may drop any that has been silent for 5 seconds, that has taken that long over one request, or that hasn't yet sent a whole request. It never drops a panel that polls at least every 2 seconds and reads its replies. If none can be dropped, the newcomer is turned away with no reply. Dropping a connection changes neither a setpoint nor the mode.
+
+**The server can't tell a forgotten connection from a quiet button,** so when it's full it may drop a button that has been silent for 5 seconds. A panel should poll at least every 2 seconds, or else reconnect and send again a stop that wasn't confirmed.
 
 ## What's proved
 
@@ -116,5 +126,7 @@ The proofs about connections start at the bytes that Stet's listener hands over,
 - Reading the options' text as numbers, and the default of `--max-flow`. That a lowest isn't above its highest, and that each number fits its range, is checked at each start.
 - What one count is worth in the register map. The proofs go by counts, and not by percent, liters or kilograms.
 - That the listener serves each connection with the proved code and the configured starting values, and that panels acting at once see each other's writes whole.
-- The time limits, for a panel that's silent, stalls at any byte, trickles a request in or stops reading its replies, and that other panels carry on meanwhile.
+- That silence closes no connection while the server has room, and which connections a full server drops.
+- The warning about `--min-dosing`.
+- The time limits, for a panel that stalls at any byte, trickles a request in or stops reading its replies, and that other panels carry on meanwhile.
 - Shutting down, and the moisture's drift.
