@@ -190,7 +190,7 @@ fn write(edit mill: Mill, moisture: Percent, change: Write) fails Exception {
 }
 
 // A stop is held to the mill's limits like any write to the rate, so it's refused if they don't
-// allow 0. NOTES.md has a question about that.
+// allow 0.
 fn write_stop_button(edit mill: Mill, contents: [u8]) fails Exception {
   match contents {
     [0, 0] => {}  // The button was let go.
