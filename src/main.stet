@@ -79,13 +79,15 @@ fn Options.mill(self) -> Mill {
 }
 
 // The exit code is 2 for a bad option, and 1 for any other failure.
-fn main() { serve(max_connections: none) }
-
-// With no `max_connections`, the server holds as many as the machine allows.
-fn serve(max_connections: Int?) {
+fn main() {
   // **No other refusal.** Once the options have been read, only `Options.mill` refuses them.
   claim if fails { cli.read<Options> failed _ or Options.mill failed _ }
 
+  serve(max_connections: none)
+}
+
+// With no `max_connections`, the server holds as many as the machine allows.
+fn serve(max_connections: Int?) {
   options = cli.read<Options>("tempering")
   address = options.listen
   listening = listener.Options { ..talk.options, max_connections }
