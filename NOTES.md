@@ -26,7 +26,7 @@
 - A header whose protocol ID isn't 0, or whose length isn't 2 to 262, closes the connection with no reply. That's 8 over Modbus's limit, so that a write of 124 to 127 registers gets exception 03.
 - Silence between requests, or before the first, closes a connection only when the server is full. One whose other end has vanished may still be closed.
 - A connection is closed if one request takes over 10 seconds to arrive. A request that only partly arrived changes nothing.
-- A panel that stops reading its replies holds up no other panel. Once its replies have backed up, its later requests wait, and after a minute of that it's disconnected and they're dropped. Whenever the server is full, that happens once it has taken no reply for about 5 seconds, even with no newcomer.
+- A panel that stops reading its replies holds up no other panel. Once its replies have backed up, its later requests wait, and after a minute of that it's disconnected and they're dropped. Whenever the server is full, that happens once its replies have held it at one request for about 5 seconds, even with no newcomer.
 - A write that had to wait is carried out, even over another panel's newer one.
 - Nothing latches. A rate, or a switch to automatic, starts the water again after a stop, even if it was held up from before the stop or is a panel's routine write.
 - A full server may drop any connection that has been silent for 5 seconds, that has taken that long over one request, or that hasn't yet sent a whole request. If none can be dropped, the newcomer is turned away with no reply.

@@ -91,6 +91,8 @@ While the server has room, it never closes a connection for silence, so a button
 
 The machine's file descriptors and memory decide how many connections fit. With 1024 descriptors, that's 704. A full server lets a new connection in if any has been silent for 15 seconds, by dropping a silent one. It may drop any that has been silent for 5 seconds, that has taken that long over one request, or that hasn't yet sent a whole request. It never drops a panel that polls at least every 2 seconds and reads its replies. If none can be dropped, the newcomer is turned away with no reply. Dropping a connection changes neither a setpoint nor the mode.
 
+Once thousands of replies have backed up, the server may see them being read only in steps of 64 KB or more. A panel that takes 5 seconds over such a step has taken that long over one request.
+
 **The server can't tell a forgotten connection from a quiet button,** so when it's full it may drop a button that has been silent for 5 seconds. A panel should poll at least every 2 seconds, or else reconnect and send again a stop that wasn't confirmed.
 
 ## What's proved

@@ -6,7 +6,7 @@ must not panic
 import net
 import tasks
 
-// How long a panel may take none of its waiting replies before it counts as stuck.
+// How long a connection's waiting replies may show no progress before it counts as stuck.
 const patience = 5s
 
 pub shared port Crowd = Connections { add, review }
@@ -17,7 +17,8 @@ pub type Connections { places: Int, open: List<Watched> = [], stuck: List<Watche
 
 type Watched { socket: net.ConnId, output: Output, unchanged_since: MonotonicTime }
 
-// In bytes. This changes as the server writes replies, and as the panel's system takes them.
+// In bytes. A write that's waiting tops `untaken` up as the panel reads, so this is only sure to
+// change when the next write begins. One write holds up to 64 KB of replies.
 data Output { written: Int, untaken: Int }
 
 fn Output.of(socket: net.Conn) -> Output {

@@ -1071,8 +1071,7 @@ test "a full server keeps a panel that's slowly reading a backlog of replies" {
     expect Net.write(slow, long_reads(backlog_size) + write_frame) is :sent
     for number in 0..places - 1 { expect send("quiet-{number}", poll_frame) == water_on }
 
-    // The simulated network shows the server no progress until a whole write of 64 KB has been
-    // taken. test/full_server.py has a far slower reader.
+    // The server may see no progress until a whole write, of up to 64 KB, has been taken.
     var replies = List<u8>()
     for _ in 0..9 {
       wait(1s)

@@ -9,6 +9,7 @@ import struct
 import subprocess
 import time
 from concurrent.futures import ProcessPoolExecutor
+from threading import Thread
 
 OPTIONS = "--min-target 14 --max-target 18 --min-dosing 0 --max-dosing 1200 --fixed-moisture 12"
 START = struct.pack(">BHHBIII", 16, 0, 6, 12, 160_000, 450_000, 10_000)
@@ -125,12 +126,15 @@ def check_connections_that_stop_reading(free_places):
 
 
 def check_slow_reader():
+    """A panel is kept though its replies stay backed up, so long as it goes on reading them."""
     with Server(descriptors=128) as server:
         slow, *others = server.fill()
-        back_up([slow], polling=[server.panel, *others])
+        replies = slow.makefile("rb")
+        batch = frame(RUNNING) * 3000  # That's over 64 KB, so it finishes a write of the server's.
+        Thread(target=slow.sendall, args=[frame(READ) * 100_000], daemon=True).start()
         for _ in range(15):
             poll([server.panel, *others], seconds=1)
-            assert slow.recv(4096)
+            assert replies.read(len(batch)) == batch
         assert ask(server.connect(), STOP) == b""
 
 
