@@ -9,12 +9,37 @@ import ./wire { hex }
 
 with scenarios
 
-const listen = "--listen 127.0.0.1:8090"
-const limits = "--min-target 14 --max-target 18 --min-dosing 50 --max-dosing 1200"
+// ## Starting a server
 
-fn with_server(scenario: fn()) {
-  arguments = "{listen} {limits} --start-target 16 --start-dosing 450"
-  scenarios.run(main, settings: arguments.words().list(), scenario)
+// These leave out `--min-dosing`, which decides whether a stop works, so that each test shows it.
+const usual_limits = "--min-target 14 --max-target 18 --max-dosing 1200"
+
+// The options of a test that gives none.
+const usual_options = "--min-dosing 50 --start-target 16 --start-dosing 450"
+
+fn command_line(options: Str, limits: Str = usual_limits) -> Text {
+  "--listen 127.0.0.1:8090 {limits} {options}"
+}
+
+// Runs `scenario` once a server is listening.
+fn with_server(
+  options: Str = usual_options,
+  limits: Str = usual_limits,
+  max_connections: Int? = none,
+  scenario: fn(),
+) {
+  line = command_line(options, limits)
+  settings = line.words().list()
+  if max_connections is none {
+    scenarios.run(main, settings: settings, scenario)
+  } else {
+    scenarios.run(() => main_with(max_connections), settings: settings, scenario)
+  }
+}
+
+fn main_with(max_connections: Int?) -> u8 {
+  serve(max_connections) catch _ { panic("the options are good") }
+  0
 }
 
 // Sends bytes on the named connection, which stays open, and returns what arrives within a second.
@@ -186,12 +211,6 @@ test "when two panels each write a different setpoint at once, both are kept" {
 
 // ## Automatic dosing
 
-fn with_dosing_server(more_options: Str, scenario: fn()) {
-  arguments =
-    "{listen} --min-target 14 --max-target 18 --min-dosing 100 --max-dosing 1200 {more_options}"
-  scenarios.run(main, settings: arguments.words().list(), scenario)
-}
-
 // Reads a whole table, and returns its values. The last may have just one register.
 fn read_table(connection: Str, function: Str, count: Int) -> List<Int> {
   reply = ask(connection, "{function} 0000 {count.hex(4)}")
@@ -229,7 +248,7 @@ fn write(address: Int, values: [Int], connection: Str = "panel") {
 }
 
 test "an operator commissions automatic dosing, with the moisture held still" {
-  with_dosing_server("--fixed-moisture 12", () => {
+  with_server("--min-dosing 100 --fixed-moisture 12", () => {
     // The need is shown in manual too.
     expect holding() == [140_000, 100_000, 0, 0]
     expect input() == [120_000, 0, 100_000, 0]
@@ -292,7 +311,7 @@ test "an operator commissions automatic dosing, with the moisture held still" {
 fn usual_need(moisture: Int) -> Int { (500 * (160_000 - moisture) + 21) / 42 }
 
 test "the rate follows the drifting moisture in automatic, and then stands still in manual" {
-  with_dosing_server("", () => {
+  with_server("--min-dosing 100", () => {
     write(0, [160_000])
     write(4, [10_000, 1])
     var rates_seen = Set<Int>()
@@ -335,7 +354,7 @@ test "a restart begins in manual, with no flow" {
 }
 
 test "while panels change the flow and the mode, each reply is of one instant" {
-  with_dosing_server("--fixed-moisture 12", () => {
+  with_server("--min-dosing 100 --fixed-moisture 12", () => {
     write(0, [160_000])
     write(4, [10_000, 1])
     _ = simulate(only: [], () => tasks.map_index(4, i => {
@@ -362,13 +381,6 @@ test "while panels change the flow and the mode, each reply is of one instant" {
 
 // ## The stop button
 
-// A server whose limits allow a rate of 0, as in README.md.
-fn with_stoppable_server(more_options: Str, scenario: fn()) {
-  arguments =
-    "{listen} --min-target 14 --max-target 18 --min-dosing 0 --max-dosing 1200 {more_options}"
-  scenarios.run(main, settings: arguments.words().list(), scenario)
-}
-
 fn press_stop(connection: Str = "panel") {
   expect ask(connection, "06 000a 0001") == hex("06 000a 0001")
 }
@@ -378,7 +390,7 @@ fn let_go(connection: Str = "panel") {
 }
 
 test "an operator stops the water, and starts it again" {
-  with_stoppable_server("--fixed-moisture 12", () => {
+  with_server("--min-dosing 0 --fixed-moisture 12", () => {
     // A stop in manual.
     write(0, [160_000, 450_000, 10_000])
     press_stop()
@@ -429,7 +441,7 @@ test "an operator stops the water, and starts it again" {
 }
 
 test "the water stays off after a stop, as the moisture drifts" {
-  with_stoppable_server("", () => {
+  with_server("--min-dosing 0", () => {
     write(0, [160_000])
     write(4, [10_000, 1])
     press_stop()
@@ -446,7 +458,7 @@ test "the water stays off after a stop, as the moisture drifts" {
 }
 
 test "a stop isn't undone by panels that write the flow, go to manual or let go at the same time" {
-  with_stoppable_server("--fixed-moisture 12", () => {
+  with_server("--min-dosing 0 --fixed-moisture 12", () => {
     write(0, [160_000])
     write(4, [10_000, 1])
     _ = simulate(only: [], () => tasks.map_index(4, i => {
@@ -471,7 +483,7 @@ test "a stop isn't undone by panels that write the flow, go to manual or let go 
 }
 
 test "with --min-dosing above 0, a stop is refused and the water keeps running" {
-  with_dosing_server("--fixed-moisture 12", () => {
+  with_server("--min-dosing 100 --fixed-moisture 12", () => {
     write(0, [160_000])
     write(4, [10_000, 1])
     expect ask("panel", "06 000a 0001") == hex("86 03")
@@ -483,12 +495,12 @@ test "with --min-dosing above 0, a stop is refused and the water keeps running" 
 // ## The warning
 
 const warning = "warning: the stop button won't work, because --min-dosing is above 0\n"
-const all_but_min_dosing = "--min-target 14 --max-target 18 --max-dosing 1200 --fixed-moisture 12"
 
-// Passes `scenario` what the server printed on standard error as it started. It may print no more.
-fn with_start_up_errors(more_options: Str, scenario: fn(Str)) {
+// Like `with_server`, but watches what the server prints. `scenario` is passed what went to
+// standard error at the start, and the server may print no more.
+fn with_server_output(options: Str, scenario: fn(Str)) {
   scenarios.run(main, autostart: false, () => {
-    server = start_command("{listen} {all_but_min_dosing} {more_options}")
+    server = start_command(command_line(options))
     wait(1s)
     errors = server.stderr()
     scenario(errors)
@@ -498,7 +510,7 @@ fn with_start_up_errors(more_options: Str, scenario: fn(Str)) {
 }
 
 test "with --min-dosing above 0, the server warns once that the button won't work" {
-  with_start_up_errors(each("--min-dosing 50", "--min-dosing 0.001"), errors => {
+  with_server_output(each("--min-dosing 50", "--min-dosing 0.001"), errors => {
     expect errors == warning
     write(0, [160_000, 450_000, 10_000])
     expect ask("panel", "06 000a 0001") == hex("86 03")
@@ -507,14 +519,14 @@ test "with --min-dosing above 0, the server warns once that the button won't wor
 }
 
 test "a starting rate above 0 gets no warning" {
-  with_start_up_errors("--min-dosing 0 --start-dosing 450", errors => {
+  with_server_output("--min-dosing 0 --start-dosing 450", errors => {
     expect errors == ""
     write(0, [160_000, 450_000, 10_000])
     press_stop()
   })
 }
 
-// A dosing rate that `all_but_min_dosing` allows, in counts.
+// A dosing rate that `usual_limits` allow, in counts.
 type RateCount = Int where 0 <= it <= 1_200_000
 
 fn liters(count: RateCount) -> Text { "{count / 1000}.{(count % 1000).zero_pad(3)}" }
@@ -525,7 +537,7 @@ test "either a stop works, or the server warned that it wouldn't" (
   is_automatic: Bool,
 ) {
   options = "--min-dosing {liters(min(one, another))} --start-dosing {liters(max(one, another))}"
-  with_start_up_errors(options, errors => {
+  with_server_output(options, errors => {
     if is_automatic { write(4, [10_000, 1]) }
     has_stopped = send("panel", stop_frame) == stop_frame and holding()[1] == 0
     expect errors == if has_stopped { "" } else { warning }
@@ -534,12 +546,12 @@ test "either a stop works, or the server warned that it wouldn't" (
 
 test "a server that doesn't start gives no warning" {
   with_server(() => {
-    refused = run_command("{listen} {all_but_min_dosing} --min-dosing 50 --start-dosing 10")
+    refused = run_command(command_line("--min-dosing 50 --start-dosing 10"))
     expect refused.exit_code == 2
     expect refused.stderr.contains("--start-target or --start-dosing is outside its limits")
     expect not refused.stderr.contains("warning")
 
-    second_copy = run_command("{listen} {all_but_min_dosing} --min-dosing 50")
+    second_copy = run_command(command_line("--min-dosing 50"))
     expect second_copy.exit_code == 1 and not second_copy.stderr.contains("warning")
   })
 }
@@ -549,7 +561,7 @@ test "a server that doesn't start gives no warning" {
 const stop_frame = hex("0001 0000 0006 01 06 000a 0001")
 
 test "a stop is confirmed after a long silence, even as a connection's first request" {
-  with_stoppable_server("--fixed-moisture 12", () => {
+  with_server("--min-dosing 0 --fixed-moisture 12", () => {
     write(0, [160_000, 450_000, 10_000])
     write(6, [1])
     expect holding() == [160_000, 476_190, 10_000, 1]
@@ -562,7 +574,7 @@ test "a stop is confirmed after a long silence, even as a connection's first req
 }
 
 test "a stop that stalls after a long silence gets 10 seconds, and changes nothing" {
-  with_stoppable_server("--fixed-moisture 12", () => {
+  with_server("--min-dosing 0 --fixed-moisture 12", () => {
     write(0, [160_000, 450_000, 10_000])
     wait(11m)
     waiting = write_bytes("panel", stop_frame[..stop_frame.size - 1], 9900ms)
@@ -583,7 +595,7 @@ type QuietAct = starts_water | stops_water | is_refused
 test "while the server has room, no silence costs a panel its next request" (
   turns: [QuietTurn; 4],
 ) {
-  with_stoppable_server("", () => {
+  with_server("--min-dosing 0", () => {
     for number in 0..3 { expect not is_closed("panel-{number}") }
 
     var rate = 0
@@ -612,14 +624,14 @@ test "while the server has room, no silence costs a panel its next request" (
 test "the setpoints start at the configured values, or else at their lowest" {
   with_server(() => {
     expect ask("first", "03 0000 0004") == hex("03 08 0002 7100 0006 ddd0")
-    start("{listen} {limits}".words().map(word => Text(word)))
+    start(command_line("--min-dosing 50").words().map(word => Text(word)))
     expect ask("second", "03 0000 0004") == hex("03 08 0002 22e0 0000 c350")
   })
 }
 
 test "a setpoint whose lowest is also its highest can only have that value" {
-  arguments = "{listen} --min-target 16 --max-target 16 --min-dosing 450 --max-dosing 450"
-  scenarios.run(main, settings: arguments.words().list(), () => {
+  limits = "--min-target 16 --max-target 16 --min-dosing 450 --max-dosing 450"
+  with_server(options: "", limits, () => {
     expect ask("panel", "03 0000 0004") == hex("03 08 0002 7100 0006 ddd0")
     for bad in [
       "0002 70ff 0006 ddd0",
@@ -667,10 +679,10 @@ test "the limits and starting values are the options' to the last decimal place"
   low = each(0..targets.size)
   high = each(low..targets.size)
   first = each(low, high)
-  arguments = "{listen} --min-target {targets[low].text} --max-target {targets[high].text}"
+  limits = "--min-target {targets[low].text} --max-target {targets[high].text}"
     + " --min-dosing {rates[low].text} --max-dosing {rates[high].text}"
-    + " --start-target {targets[first].text} --start-dosing {rates[first].text}"
-  scenarios.run(main, settings: arguments.words().list(), () => {
+  options = "--start-target {targets[first].text} --start-dosing {rates[first].text}"
+  with_server(options, limits, () => {
     expect ask("panel", "03 0000 0004")
       == hex("03 08 {targets[first].count.hex(8)} {rates[first].count.hex(8)}")
     expect_limits("0000", targets[low].count, targets[high].count)
@@ -686,7 +698,7 @@ test "the flow starts at 0, and may go up to the last --max-flow, or else to 100
     ("--max-flow 4294967295", (1 << 32) - 1),
     ("--max-flow 5 --max-flow 7", 7),
   )
-  scenarios.run(main, settings: "{listen} {limits} {option}".words().list(), () => {
+  with_server("--min-dosing 50 {option}", () => {
     expect ask("panel", "03 0004 0002") == hex("03 04 0000 0000")
     expect_limits("0004", 0, highest)
     expect ask("panel", "03 0004 0002") == hex("03 04 {highest.hex(8)}")
@@ -695,8 +707,7 @@ test "the flow starts at 0, and may go up to the last --max-flow, or else to 100
 
 test "--fixed-moisture holds the reading still" {
   (text, count) = each(("11", 110_000), ("12.345600", 123_456), ("13", 130_000))
-  arguments = "{listen} {limits} --fixed-moisture {text}"
-  scenarios.run(main, settings: arguments.words().list(), () => {
+  with_server("--min-dosing 50 --fixed-moisture {text}", () => {
     for pause in [0s, 5s, 7m] {
       wait(pause)
       expect ask("panel", "04 0000 0002") == hex("04 04 {count.hex(8)}")
@@ -705,6 +716,7 @@ test "--fixed-moisture holds the reading still" {
 }
 
 test "the server doesn't start with options that are missing or can't be met" {
+  limits = "{usual_limits} --min-dosing 50"
   scenarios.run(main, autostart: false, () => {
     for (arguments, culprit) in [
       ("--min-target 14 --max-target 18 --min-dosing 50", "--max-dosing"),
@@ -728,7 +740,7 @@ test "the server doesn't start with options that are missing or can't be met" {
       ("{limits} --fixed-moisture 13.0001", "--fixed-moisture"),
       ("{limits} --fixed-moisture 12.00001", "--fixed-moisture"),
     ] {
-      outcome = run_command("{listen} {arguments}")
+      outcome = run_command(command_line(arguments, limits: ""))
       expect outcome.exit_code == 2
       expect outcome.stderr.contains(culprit)
     }
@@ -910,17 +922,6 @@ test "a panel that stops reading delays a shutdown by no more than 4 seconds" {
 
 const places = 6
 
-fn with_small_server(scenario: fn()) {
-  arguments = "{listen} --min-target 14 --max-target 18 --min-dosing 0 --max-dosing 1200"
-    + " --start-dosing 450"
-  scenarios.run(small_main, settings: arguments.words().list(), scenario)
-}
-
-fn small_main() -> u8 {
-  serve(max_connections: places) catch _ { panic("the options are good") }
-  0
-}
-
 // By default, a listener has other rules for each kind of address.
 table Origin   | address: Str {
   this_machine | "127.0.0.1"
@@ -1000,7 +1001,7 @@ fn poll_all(guests: [Guest], sockets: [net.Conn], reply: [u8]) {
 // The guests fill the server. After 15 seconds, as many newcomers get in as there are silent
 // guests, and no more, and every poll is answered.
 fn expect_silent_guests_give_way(guests: [Guest; places], newcomers_from: Origin) {
-  with_small_server(() => {
+  with_server("--min-dosing 0 --start-dosing 450", max_connections: places, () => {
     sockets = guests.map(guest => guest.arrive())
     for pause in [1s, 2s, 2s, 2s, 2s, 2s, 2s, 2s] {
       poll_all(guests, sockets, water_on)
@@ -1041,7 +1042,7 @@ test "a server that's full of polling panels turns a newcomer away" {
 }
 
 test "a panel that stops reading is dropped, with its waiting write, only as the server fills" {
-  with_small_server(() => {
+  with_server("--min-dosing 0 --start-dosing 450", max_connections: places, () => {
     deaf = dial()
     expect Net.write(deaf, long_reads(backlog_size) + write_frame) is :sent
 
@@ -1066,7 +1067,7 @@ test "a panel that stops reading is dropped, with its waiting write, only as the
 }
 
 test "a full server keeps a panel that's slowly reading a backlog of replies" {
-  with_small_server(() => {
+  with_server("--min-dosing 0 --start-dosing 450", max_connections: places, () => {
     slow = dial()
     expect Net.write(slow, long_reads(backlog_size) + write_frame) is :sent
     for number in 0..places - 1 { expect send("quiet-{number}", poll_frame) == water_on }
