@@ -5,6 +5,11 @@ import tasks
 import server/scenarios {
   Reply, checkpoint, close, day, run_command, send_sigterm, start, start_command, wait, write_bytes,
 }
+import ./panel {
+  after_write, ask, before_write, expect_illegal_value, framed, holding, input, is_closed, let_go,
+  press_stop, send, stop_frame, stop_request, write, write_confirmed, write_frame, write_request,
+  Writable,
+}
 import ./wire { hex }
 
 with scenarios
@@ -41,13 +46,6 @@ fn main_with(max_connections: Int?) -> u8 {
   serve(max_connections) catch _ { panic("the options are good") }
   0
 }
-
-// Sends bytes on the named connection, which stays open, and returns what arrives within a second.
-fn send(connection: Str, bytes: [u8]) -> List<u8> {
-  copy write_bytes(connection, bytes, 1s).bytes()
-}
-
-fn is_closed(connection: Str) -> Bool { write_bytes(connection, [], 1s).is_closed() }
 
 // ## Frames
 
@@ -112,67 +110,47 @@ test "a web browser gets no reply" {
 
 // ## Registers
 
-// Sends a request in a frame, and returns what's in the reply's frame.
-fn ask(connection: Str, request: Str) -> List<u8> {
-  length = hex(request).size + 1
-  reply = send(connection, hex("0001 0000 {length.hex(4)} 01 {request}"))
-  expect reply != []
-  expect reply.starts_with(hex("0001 0000 {(reply.size - 6).hex(4)} 01"))
-  reply[7..]
-}
-
 test "the moisture changes as time passes" {
   with_server(() => {
-    earlier = ask("panel", "04 0000 0002")
+    earlier = input()[0]
     wait(5s)
-    later = ask("panel", "04 0000 0002")
+    later = input()[0]
     expect earlier != later
-    for reply in [earlier, later] {
-      expect reply.starts_with(hex("04 04"))
-      expect reply.be32(2) is some(moisture) and 110_000 <= moisture <= 130_000
-    }
+    for moisture in [earlier, later] { expect 110_000 <= moisture <= 130_000 }
   })
 }
 
 test "a write is seen by other panels, until the server restarts" {
   with_server(() => {
-    expect ask("writer", "10 0000 0004 08 0002 8488 0007 a121") == hex("10 0000 0004")
-    expect ask("reader", "03 0000 0004") == hex("03 08 0002 8488 0007 a121")
+    expect send("writer", write_frame) == write_confirmed
+    expect holding("reader") == after_write
     start([])
-    expect ask("later", "03 0000 0004") == hex("03 08 0002 7100 0006 ddd0")
+    expect holding("later") == before_write
   })
 }
 
 test "a target over 100% is refused, and the server carries on" {
   with_server(() => {
-    expect ask("panel", "10 0000 0002 04 ffff ffff") == hex("90 03")
-    expect ask("panel", "03 0000 0002") == hex("03 04 0002 7100")
+    expect_illegal_value(:target, [0xffff_ffff])
+    expect holding() == before_write
   })
 }
 
 test "the configured limits apply, and a refusal leaves the connection open" {
   with_server(() => {
-    for bad in [
-      "0000 0002 04 0002 22df",
-      "0000 0002 04 0002 bf21",
-      "0002 0002 04 0000 c34f",
-      "0002 0002 04 0012 4f81",
-    ] {
-      expect ask("panel", "10 {bad}") == hex("90 03")
-    }
-
-    for good in ["0002 22e0 0012 4f80", "0002 bf20 0000 c350"] {
-      expect ask("panel", "10 0000 0004 08 {good}") == hex("10 0000 0004")
-    }
+    for target in [139_999, 180_001] { expect_illegal_value(:target, [target]) }
+    for rate in [49_999, 1_200_001] { expect_illegal_value(:rate, [rate]) }
+    write(:target, [140_000, 1_200_000])
+    write(:target, [180_000, 50_000])
   })
 }
 
 test "a write that only partly arrives changes nothing" {
   with_server(() => {
-    expect send("writer", hex("0001 0000 000f 01 10 0000 0004 08 0002 8488 0007")) == []
-    expect ask("reader", "03 0000 0004") == hex("03 08 0002 7100 0006 ddd0")
+    expect send("writer", write_frame[..write_frame.size - 2]) == []
+    expect holding("reader") == before_write
     close("writer")
-    expect ask("reader", "03 0000 0004") == hex("03 08 0002 7100 0006 ddd0")
+    expect holding("reader") == before_write
   })
 }
 
@@ -180,94 +158,59 @@ test "a header that isn't Modbus changes nothing, and nor does a write behind it
   with_server(() => {
     header = each("0001 0001 0002 01", "0001 0000 0001 01", "0001 0000 0107 01")
     expect write_bytes("stranger", hex(header) + write_frame, 1s).is_closed()
-    expect ask("reader", "03 0000 0004") == before_write
+    expect holding("reader") == before_write
   })
 }
 
 // `simulate` runs each of these two many times, with the server's tasks in other orders.
 test "while panels write, a reader sees all of one write and nothing of another" {
   with_server(() => {
-    writes = ["0002 22e0 0000 ffff", "0002 bf20 0001 0000"]
-    replies = simulate(only: [], () => tasks.map_index(4, i => {
-      ask("panel-{i}", if i < 2 { "10 0000 0004 08 {writes[i]}" } else { "03 0000 0004" })
+    // These differ from each other in both words of the rate.
+    written: List<List<Int>> = [[140_000, 0x0000_ffff, 0, 0], [180_000, 0x0001_0000, 0, 0]]
+    _ = simulate(only: [], () => tasks.map_index(4, i => {
+      if i < 2 {
+        write(:target, written[i][..2], "panel-{i}")
+      } else {
+        seen = holding("panel-{i}")
+        expect written.has(seen) or seen == before_write
+      }
     }))
 
-    written = writes.map(contents => hex("03 08 {contents}"))
-    expect replies[..2].all(reply => reply == hex("10 0000 0004"))
-    expect replies[2..].all(
-      reply => written.has(reply) or reply == hex("03 08 0002 7100 0006 ddd0")
-    )
-    expect written.has(ask("reader", "03 0000 0004"))
+    expect written.has(holding("reader"))
   })
 }
 
 test "when two panels each write a different setpoint at once, both are kept" {
   with_server(() => {
-    writes = ["10 0000 0002 04 0002 8488", "10 0002 0002 04 0007 a121"]
+    writes = [write_request(:target, [165_000]), write_request(:rate, [500_001])]
     _ = simulate(only: [], () => tasks.map_index(2, i => ask("panel-{i}", writes[i])))
-    expect ask("reader", "03 0000 0004") == hex("03 08 0002 8488 0007 a121")
+    expect holding("reader") == [165_000, 500_001, 0, 0]
   })
 }
 
 // ## Automatic dosing
-
-// Reads a whole table, and returns its values. The last may have just one register.
-fn read_table(connection: Str, function: Str, count: Int) -> List<Int> {
-  reply = ask(connection, "{function} 0000 {count.hex(4)}")
-  expect reply.size == 2 + 2 * count and reply.starts_with(hex("{function} {(2 * count).hex(2)}"))
-
-  var values = List<Int>()
-  for bytes in reply[2..].chunks(4) {
-    var value = 0
-    for byte in bytes { value = 256 * value + byte }
-    values.push(value)
-  }
-
-  values
-}
-
-// The target, the rate, the flow and the mode.
-fn holding(connection: Str = "panel") -> List<Int> { read_table(connection, "03", 7) }
-
-// The moisture, the need, the rate and the status.
-fn input(connection: Str = "panel") -> List<Int> { read_table(connection, "04", 8) }
-
-// The request that writes these values with function 16, from this address on.
-fn write_request(address: Int, values: [Int]) -> Text {
-  var digits = ""
-  for i, value in values {
-    digits.add(value.hex(if address + 2 * i == 6 { 4 } else { 8 }))
-  }
-
-  "10 {address.hex(4)} {(digits.size / 4).hex(4)} {(digits.size / 2).hex(2)} {digits}"
-}
-
-fn write(address: Int, values: [Int], connection: Str = "panel") {
-  request = write_request(address, values)
-  expect ask(connection, request) == hex(request)[..5]
-}
 
 test "an operator commissions automatic dosing, with the moisture held still" {
   with_server("--min-dosing 100 --fixed-moisture 12", () => {
     // The need is shown in manual too.
     expect holding() == [140_000, 100_000, 0, 0]
     expect input() == [120_000, 0, 100_000, 0]
-    write(0, [160_000, 450_000, 10_000])
+    write(:target, [160_000, 450_000, 10_000])
     expect input() == [120_000, 476_190, 450_000, 0]
 
     // In automatic, the rate follows it.
     expect ask("panel", "06 0006 0001") == hex("06 0006 0001")
     expect holding() == [160_000, 476_190, 10_000, 1]
-    write(0, [165_000])
+    write(:target, [165_000])
     expect input() == [120_000, 538_922, 538_922, 1]
 
     // A refusal changes nothing.
     for (request, refusal) in [
-      (write_request(2, [538_922]), "90 03"),
-      (write_request(0, [170_000, 500_000]), "90 03"),
-      (write_request(0, [170_000, 500_000, 12_000, 1]), "90 03"),
-      (write_request(4, [100_001, 0]), "90 03"),
-      (write_request(4, [12_000, 2]), "90 03"),
+      (write_request(:rate, [538_922]), "90 03"),
+      (write_request(:target, [170_000, 500_000]), "90 03"),
+      (write_request(:target, [170_000, 500_000, 12_000, 1]), "90 03"),
+      (write_request(:flow, [100_001, 0]), "90 03"),
+      (write_request(:flow, [12_000, 2]), "90 03"),
       ("06 0006 0100", "86 03"),
       ("06 0005 0000", "86 02"),
       ("06 0007 0000", "86 02"),
@@ -280,28 +223,28 @@ test "an operator commissions automatic dosing, with the moisture held still" {
     }
 
     // The rate is held within its limits.
-    write(4, [30_000])
+    write(:flow, [30_000])
     expect input() == [120_000, 1_616_766, 1_200_000, 3]
-    write(4, [0])
+    write(:flow, [0])
     expect input() == [120_000, 0, 100_000, 2]
 
     // The exact need is 314812.5 counts.
-    write(0, [148_032])
-    write(4, [9_568])
+    write(:target, [148_032])
+    write(:flow, [9_568])
     expect input() == [120_000, 314_813, 314_813, 1]
 
     // Going to manual keeps the rate, though the same request doubles the flow.
-    write(0, [165_000])
-    write(4, [10_000])
-    write(4, [20_000, 0])
+    write(:target, [165_000])
+    write(:flow, [10_000])
+    write(:flow, [20_000, 0])
     expect holding() == [165_000, 538_922, 20_000, 0]
     expect input() == [120_000, 1_077_844, 538_922, 0]
 
     // Whether a rate may be written goes by the mode after the write.
-    expect ask("panel", write_request(0, [170_000, 500_000, 10_000, 1])) == hex("90 03")
-    write(6, [1])
+    expect ask("panel", write_request(:target, [170_000, 500_000, 10_000, 1])) == hex("90 03")
+    write(:mode, [1])
     expect holding() == [165_000, 1_077_844, 20_000, 1]
-    write(0, [170_000, 500_000, 10_000, 0])
+    write(:target, [170_000, 500_000, 10_000, 0])
     expect input() == [120_000, 602_410, 500_000, 0]
   })
 }
@@ -312,8 +255,8 @@ fn usual_need(moisture: Int) -> Int { (500 * (160_000 - moisture) + 21) / 42 }
 
 test "the rate follows the drifting moisture in automatic, and then stands still in manual" {
   with_server("--min-dosing 100", () => {
-    write(0, [160_000])
-    write(4, [10_000, 1])
+    write(:target, [160_000])
+    write(:flow, [10_000, 1])
     var rates_seen = Set<Int>()
     for _ in 0..40 {
       wait(50s)
@@ -327,12 +270,13 @@ test "the rate follows the drifting moisture in automatic, and then stands still
 
     // These three are answered at one instant, well after the last read.
     wait(20s)
-    read = "0001 0000 0006 01 03 0002 0002"
-    replies = send("panel", hex("{read}  0002 0000 0006 01 06 0006 0000  {read}"))
-    expect replies.size == 38 and replies[25..] == replies[..13]
-    expect replies[13..25] == hex("0002 0000 0006 01 06 0006 0000")
+    read_rate = framed("03 0002 0002")
+    go_to_manual = hex("0002 0000 0006 01 06 0006 0000")
+    replies = send("panel", concat([read_rate, go_to_manual, read_rate]))
+    rate = Int(replies.be32(9) else panic("the first read got no rate"))
+    rate_reply = framed("03 04 {rate.hex(8)}")
+    expect replies == concat([rate_reply, go_to_manual, rate_reply])
 
-    rate = Int(replies.be32(9) else panic("that's within the replies"))
     var needs_seen = Set<Int>()
     for _ in 0..10 {
       wait(50s)
@@ -347,7 +291,7 @@ test "the rate follows the drifting moisture in automatic, and then stands still
 
 test "a restart begins in manual, with no flow" {
   with_server(() => {
-    write(4, [10_000, 1])
+    write(:flow, [10_000, 1])
     start([])
     expect holding("later") == [160_000, 450_000, 0, 0]
   })
@@ -355,13 +299,13 @@ test "a restart begins in manual, with no flow" {
 
 test "while panels change the flow and the mode, each reply is of one instant" {
   with_server("--min-dosing 100 --fixed-moisture 12", () => {
-    write(0, [160_000])
-    write(4, [10_000, 1])
+    write(:target, [160_000])
+    write(:flow, [10_000, 1])
     _ = simulate(only: [], () => tasks.map_index(4, i => {
       panel = "panel-{i}"
       match i {
-        0 => write(4, [20_000], panel)
-        1 => write(6, [0], panel)
+        0 => write(:flow, [20_000], panel)
+        1 => write(:mode, [0], panel)
         2 => {
           expect holding(panel) is [160_000, 476_190, 10_000, 0 | 1]
             | [160_000, 952_381, 20_000, 0 | 1]
@@ -381,38 +325,30 @@ test "while panels change the flow and the mode, each reply is of one instant" {
 
 // ## The stop button
 
-fn press_stop(connection: Str = "panel") {
-  expect ask(connection, "06 000a 0001") == hex("06 000a 0001")
-}
-
-fn let_go(connection: Str = "panel") {
-  expect ask(connection, "06 000a 0000") == hex("06 000a 0000")
-}
-
 test "an operator stops the water, and starts it again" {
   with_server("--min-dosing 0 --fixed-moisture 12", () => {
     // A stop in manual.
-    write(0, [160_000, 450_000, 10_000])
+    write(:target, [160_000, 450_000, 10_000])
     press_stop()
     expect holding() == [160_000, 0, 10_000, 0]
     expect input() == [120_000, 476_190, 0, 0]
     expect ask("panel", "03 000a 0001") == hex("03 02 0000")
 
     // A stop in automatic, by function 16.
-    write(6, [1])
+    write(:mode, [1])
     expect holding() == [160_000, 476_190, 10_000, 1]
     expect ask("panel", "10 000a 0001 02 0001") == hex("10 000a 0001")
     expect holding() == [160_000, 0, 10_000, 0]
 
     // The water stays off as the need changes.
-    write(4, [20_000])
-    write(0, [165_000])
+    write(:flow, [20_000])
+    write(:target, [165_000])
     expect input() == [120_000, 1_077_844, 0, 0]
     press_stop()
     expect input() == [120_000, 1_077_844, 0, 0]
 
     // Nothing latches, and letting go changes nothing.
-    write(6, [1])
+    write(:mode, [1])
     let_go()
     expect holding() == [165_000, 1_077_844, 20_000, 1]
 
@@ -434,7 +370,7 @@ test "an operator stops the water, and starts it again" {
     // Another panel sees a stop, and starts the water before the button is let go.
     press_stop()
     expect input("other") == [120_000, 1_077_844, 0, 0]
-    write(2, [300_000], "other")
+    write(:rate, [300_000], "other")
     let_go()
     expect holding() == [165_000, 300_000, 20_000, 0]
   })
@@ -442,8 +378,8 @@ test "an operator stops the water, and starts it again" {
 
 test "the water stays off after a stop, as the moisture drifts" {
   with_server("--min-dosing 0", () => {
-    write(0, [160_000])
-    write(4, [10_000, 1])
+    write(:target, [160_000])
+    write(:flow, [10_000, 1])
     press_stop()
     var needs_seen = Set<Int>()
     for _ in 0..10 {
@@ -459,8 +395,8 @@ test "the water stays off after a stop, as the moisture drifts" {
 
 test "a stop isn't undone by panels that write the flow, go to manual or let go at the same time" {
   with_server("--min-dosing 0 --fixed-moisture 12", () => {
-    write(0, [160_000])
-    write(4, [10_000, 1])
+    write(:target, [160_000])
+    write(:flow, [10_000, 1])
     _ = simulate(only: [], () => tasks.map_index(4, i => {
       panel = "panel-{i}"
       match i {
@@ -468,7 +404,7 @@ test "a stop isn't undone by panels that write the flow, go to manual or let go 
           press_stop(panel)
           expect input(panel) is [120_000, 476_190 | 952_381, 0, 0]
         }
-        1 => write(4, [20_000, 0], panel)
+        1 => write(:flow, [20_000, 0], panel)
         2 => let_go(panel)
         else => {
           expect holding(panel) is [160_000, 476_190, 10_000, 1]
@@ -484,9 +420,9 @@ test "a stop isn't undone by panels that write the flow, go to manual or let go 
 
 test "with --min-dosing above 0, a stop is refused and the water keeps running" {
   with_server("--min-dosing 100 --fixed-moisture 12", () => {
-    write(0, [160_000])
-    write(4, [10_000, 1])
-    expect ask("panel", "06 000a 0001") == hex("86 03")
+    write(:target, [160_000])
+    write(:flow, [10_000, 1])
+    expect ask("panel", stop_request) == hex("86 03")
     let_go()
     expect holding() == [160_000, 476_190, 10_000, 1]
   })
@@ -512,8 +448,8 @@ fn with_server_output(options: Str, scenario: fn(Str)) {
 test "with --min-dosing above 0, the server warns once that the button won't work" {
   with_server_output(each("--min-dosing 50", "--min-dosing 0.001"), errors => {
     expect errors == warning
-    write(0, [160_000, 450_000, 10_000])
-    expect ask("panel", "06 000a 0001") == hex("86 03")
+    write(:target, [160_000, 450_000, 10_000])
+    expect ask("panel", stop_request) == hex("86 03")
     expect holding() == [160_000, 450_000, 10_000, 0]
   })
 }
@@ -521,7 +457,7 @@ test "with --min-dosing above 0, the server warns once that the button won't wor
 test "a starting rate above 0 gets no warning" {
   with_server_output("--min-dosing 0 --start-dosing 450", errors => {
     expect errors == ""
-    write(0, [160_000, 450_000, 10_000])
+    write(:target, [160_000, 450_000, 10_000])
     press_stop()
   })
 }
@@ -538,7 +474,7 @@ test "either a stop works, or the server warned that it wouldn't" (
 ) {
   options = "--min-dosing {liters(min(one, another))} --start-dosing {liters(max(one, another))}"
   with_server_output(options, errors => {
-    if is_automatic { write(4, [10_000, 1]) }
+    if is_automatic { write(:flow, [10_000, 1]) }
     has_stopped = send("panel", stop_frame) == stop_frame and holding()[1] == 0
     expect errors == if has_stopped { "" } else { warning }
   })
@@ -558,12 +494,10 @@ test "a server that doesn't start gives no warning" {
 
 // ## A quiet button
 
-const stop_frame = hex("0001 0000 0006 01 06 000a 0001")
-
 test "a stop is confirmed after a long silence, even as a connection's first request" {
   with_server("--min-dosing 0 --fixed-moisture 12", () => {
-    write(0, [160_000, 450_000, 10_000])
-    write(6, [1])
+    write(:target, [160_000, 450_000, 10_000])
+    write(:mode, [1])
     expect holding() == [160_000, 476_190, 10_000, 1]
     expect not is_closed("unused")  // This opens it, and sends nothing.
 
@@ -575,7 +509,7 @@ test "a stop is confirmed after a long silence, even as a connection's first req
 
 test "a stop that stalls after a long silence gets 10 seconds, and changes nothing" {
   with_server("--min-dosing 0 --fixed-moisture 12", () => {
-    write(0, [160_000, 450_000, 10_000])
+    write(:target, [160_000, 450_000, 10_000])
     wait(11m)
     waiting = write_bytes("panel", stop_frame[..stop_frame.size - 1], 9900ms)
     expect not waiting.is_closed() and waiting.bytes() == []
@@ -605,7 +539,7 @@ test "while the server has room, no silence costs a panel its next request" (
       match turn.act {
         :starts_water => {
           rate = 450_000
-          write(2, [rate], panel)
+          write(:rate, [rate], panel)
         }
         :stops_water => {
           rate = 0
@@ -622,27 +556,20 @@ test "while the server has room, no silence costs a panel its next request" (
 // ## Options
 
 test "the setpoints start at the configured values, or else at their lowest" {
-  with_server(() => {
-    expect ask("first", "03 0000 0004") == hex("03 08 0002 7100 0006 ddd0")
+  with_server("--min-dosing 50 --start-target 16 --start-dosing 450", () => {
+    expect holding("first") == [160_000, 450_000, 0, 0]
     start(command_line("--min-dosing 50").words().map(word => Text(word)))
-    expect ask("second", "03 0000 0004") == hex("03 08 0002 22e0 0000 c350")
+    expect holding("second") == [140_000, 50_000, 0, 0]
   })
 }
 
 test "a setpoint whose lowest is also its highest can only have that value" {
   limits = "--min-target 16 --max-target 16 --min-dosing 450 --max-dosing 450"
   with_server(options: "", limits, () => {
-    expect ask("panel", "03 0000 0004") == hex("03 08 0002 7100 0006 ddd0")
-    for bad in [
-      "0002 70ff 0006 ddd0",
-      "0002 7101 0006 ddd0",
-      "0002 7100 0006 ddcf",
-      "0002 7100 0006 ddd1",
-    ] {
-      expect ask("panel", "10 0000 0004 08 {bad}") == hex("90 03")
-    }
-
-    expect ask("panel", "10 0000 0004 08 0002 7100 0006 ddd0") == hex("10 0000 0004")
+    expect holding() == [160_000, 450_000, 0, 0]
+    for target in [159_999, 160_001] { expect_illegal_value(:target, [target, 450_000]) }
+    for rate in [449_999, 450_001] { expect_illegal_value(:target, [160_000, rate]) }
+    write(:target, [160_000, 450_000])
   })
 }
 
@@ -666,13 +593,12 @@ const rates = [
   Setting { text: "4294967.295", count: (1 << 32) - 1 },
 ]
 
-// Expects the setpoint at this address to take the counts at its limits, and none just past them.
-fn expect_limits(address: Str, lowest: Int, highest: Int) {
-  for count in [lowest - 1, lowest, highest, highest + 1] {
-    if u32.of(count) is none { continue }
-    reply = if lowest <= count <= highest { "10 {address} 0002" } else { "90 03" }
-    expect ask("panel", "10 {address} 0002 04 {count.hex(8)}") == hex(reply)
-  }
+// Expects this setpoint to take the counts at its limits, and none just past them.
+fn expect_limits(setpoint: Writable, lowest: Int, highest: Int) {
+  if lowest > 0 { expect_illegal_value(setpoint, [lowest - 1]) }
+  write(setpoint, [lowest])
+  write(setpoint, [highest])
+  if highest < 0xffff_ffff { expect_illegal_value(setpoint, [highest + 1]) }
 }
 
 test "the limits and starting values are the options' to the last decimal place" {
@@ -683,10 +609,9 @@ test "the limits and starting values are the options' to the last decimal place"
     + " --min-dosing {rates[low].text} --max-dosing {rates[high].text}"
   options = "--start-target {targets[first].text} --start-dosing {rates[first].text}"
   with_server(options, limits, () => {
-    expect ask("panel", "03 0000 0004")
-      == hex("03 08 {targets[first].count.hex(8)} {rates[first].count.hex(8)}")
-    expect_limits("0000", targets[low].count, targets[high].count)
-    expect_limits("0002", rates[low].count, rates[high].count)
+    expect holding() == [targets[first].count, rates[first].count, 0, 0]
+    expect_limits(:target, targets[low].count, targets[high].count)
+    expect_limits(:rate, rates[low].count, rates[high].count)
   })
 }
 
@@ -699,9 +624,9 @@ test "the flow starts at 0, and may go up to the last --max-flow, or else to 100
     ("--max-flow 5 --max-flow 7", 7),
   )
   with_server("--min-dosing 50 {option}", () => {
-    expect ask("panel", "03 0004 0002") == hex("03 04 0000 0000")
-    expect_limits("0004", 0, highest)
-    expect ask("panel", "03 0004 0002") == hex("03 04 {highest.hex(8)}")
+    expect holding() == [140_000, 50_000, 0, 0]
+    expect_limits(:flow, 0, highest)
+    expect holding() == [140_000, 50_000, highest, 0]
   })
 }
 
@@ -710,7 +635,7 @@ test "--fixed-moisture holds the reading still" {
   with_server("--min-dosing 50 --fixed-moisture {text}", () => {
     for pause in [0s, 5s, 7m] {
       wait(pause)
-      expect ask("panel", "04 0000 0002") == hex("04 04 {count.hex(8)}")
+      expect input()[0] == count
     }
   })
 }
@@ -768,12 +693,6 @@ test "a panel that connects and never sends anything stays connected" {
   with_server(() => { expect not write_bytes("mute", [], 11m).is_closed() })
 }
 
-// A frame that sets both setpoints, its reply, and what a read gets before and after it.
-const write_frame = hex("0001 0000 000f 01 10 0000 0004 08 0002 8488 0007 a121")
-const write_confirmed = hex("0001 0000 0006 01 10 0000 0004")
-const before_write = hex("03 08 0002 7100 0006 ddd0")
-const after_write = hex("03 08 0002 8488 0007 a121")
-
 type Lead = nothing | an_answered_request | a_request_in_the_same_packet
 
 test "a request that stalls at any byte gets 10 seconds, and changes nothing" {
@@ -789,11 +708,11 @@ test "a request that stalls at any byte gets 10 seconds, and changes nothing" {
       :a_request_in_the_same_packet => { expect send("stalled", other + part) == its_reply }
     }
 
-    expect ask("reader", "03 0000 0004") == before_write
+    expect holding("reader") == before_write
     expect not write_bytes("stalled", [], 8500ms).is_closed()
     ending = write_bytes("stalled", [], 1500ms)
     expect ending.is_closed() and ending.bytes() == []
-    expect ask("reader", "03 0000 0004") == before_write
+    expect holding("reader") == before_write
   })
 }
 
@@ -817,7 +736,7 @@ test "a request may trickle in for nearly 10 seconds, however long the connectio
       expect reply.bytes() == write_confirmed and time >= 9500ms
     }
 
-    expect ask("reader", "03 0000 0004") == after_write
+    expect holding("reader") == after_write
   })
 }
 
@@ -827,7 +746,7 @@ test "a request that trickles in for longer is cut off at 10 seconds, and change
     (reply, time) = trickle("slow", write_frame, over: each(10500ms, 12s, 60s))
     expect reply.is_closed() and reply.bytes() == []
     expect 10s <= time <= 10200ms
-    expect ask("reader", "03 0000 0004") == before_write
+    expect holding("reader") == before_write
   })
 }
 
@@ -864,6 +783,9 @@ fn with_deaf_panel(scenario: fn(net.Conn)) {
   })
 }
 
+// The reply to a read in that backlog, which asks for just the target and the rate.
+fn backlog_reply(values: [Int]) -> List<u8> { hex("03 08 {values[0].hex(8)} {values[1].hex(8)}") }
+
 // Reads until the connection ends or is silent for a second. Returns the bytes, and which it was.
 fn catch_up(panel: net.Conn) -> (List<u8>, Net.read) {
   var bytes = List<u8>()
@@ -875,17 +797,17 @@ fn catch_up(panel: net.Conn) -> (List<u8>, Net.read) {
 
 test "a panel that stops reading holds up nobody else, and later gets every reply in order" {
   with_deaf_panel(deaf => {
-    expect ask("other", "03 0000 0004") == before_write
-    expect ask("other", "10 0000 0004 08 0002 22e0 0001 0000") == hex("10 0000 0004")
+    expect holding("other") == before_write
+    write(:target, [140_000, 65_536], "other")
     wait(57s)
-    meanwhile = hex("03 08 0002 22e0 0001 0000")
-    expect ask("other", "03 0000 0004") == meanwhile
+    meanwhile = holding("other")
+    expect meanwhile == [140_000, 65_536, 0, 0]
 
     (replies, outcome) = catch_up(deaf)
     expect outcome is :timed_out
     expect replies.size == 17 * backlog_size + write_confirmed.size
     expect replies.ends_with(write_confirmed)
-    expect ask("other", "03 0000 0004") == after_write
+    expect holding("other") == after_write
 
     // The reads that were answered before the other panel's write have none of it.
     header = hex("0000 000b 01")
@@ -897,7 +819,7 @@ test "a panel that stops reading holds up nobody else, and later gets every repl
     }
 
     contents.dedup()
-    expect contents == [before_write, meanwhile]
+    expect contents == [backlog_reply(before_write), backlog_reply(meanwhile)]
   })
 }
 
@@ -905,7 +827,7 @@ test "a panel that reads nothing for a minute is cut off, and its waiting write 
   with_deaf_panel(deaf => {
     wait(61s)
     expect catch_up(deaf).1 is :malformed  // That's how a reset shows.
-    expect ask("other", "03 0000 0004") == before_write
+    expect holding("other") == before_write
   })
 }
 
@@ -943,14 +865,12 @@ fn exchange(socket: net.Conn, bytes: [u8]) -> List<u8> {
 }
 
 // A read of the dosing rate, and its reply before and after a stop.
-const poll_frame = hex("0001 0000 0006 01 03 0002 0002")
-const water_on = hex("0001 0000 0007 01 03 04 0006 ddd0")
-const water_off = hex("0001 0000 0007 01 03 04 0000 0000")
+const poll_frame = framed("03 0002 0002")
+const water_on = framed("03 04 {450_000.hex(8)}")
+const water_off = framed("03 04 0000 0000")
 
 // The simulated network holds the replies to about 2,600 of these reads.
-fn long_reads(count: Size) -> List<u8> {
-  List.filled(count, hex("0001 0000 0006 01 04 0000 0008")).join([])
-}
+fn long_reads(count: Size) -> List<u8> { List.filled(count, framed("04 0000 0008")).join([]) }
 
 data Guest { origin: Origin, habit: Habit }
 
