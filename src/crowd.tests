@@ -12,7 +12,31 @@ import ./wire { hex }
 
 with scenarios
 
-// ## A quiet button
+// ## Silence
+
+// Silence has no limit to aim at, so this is just a short one and a long one.
+fn each_silence() -> Duration { each(15m, day * 30) }
+
+test "a panel may be silent between requests, but not in the middle of one" {
+  with_server(() => {
+    request = framed("07")
+    expect send("quiet", request) != []
+    expect send("stalled", request[..7]) == []
+
+    wait(11s)
+    expect is_closed("stalled")
+    wait(each_silence())
+    expect not is_closed("quiet")
+  })
+}
+
+test "a panel that connects and never sends anything stays connected" {
+  with_server(() => {
+    expect not is_closed("mute")  // This opens it, and sends nothing.
+    wait(each_silence())
+    expect not is_closed("mute")
+  })
+}
 
 test "a stop is confirmed after a long silence, even as a connection's first request" {
   with_server("--min-dosing 0 --fixed-moisture 12", () => {
@@ -21,7 +45,7 @@ test "a stop is confirmed after a long silence, even as a connection's first req
     expect holding() == [160_000, 476_190, 10_000, 1]
     expect not is_closed("unused")  // This opens it, and sends nothing.
 
-    wait(each(11m, day * 30))
+    wait(each_silence())
     press_stop(each("panel", "unused"))
     expect holding() == [160_000, 0, 10_000, 0]
   })
@@ -30,7 +54,7 @@ test "a stop is confirmed after a long silence, even as a connection's first req
 test "a stop that stalls after a long silence gets 10 seconds, and changes nothing" {
   with_server("--min-dosing 0 --fixed-moisture 12", () => {
     write(:target, [160_000, 450_000, 10_000])
-    wait(11m)
+    wait(each_silence())
     waiting = write_bytes("panel", stop_frame[..stop_frame.size - 1], 9900ms)
     expect not waiting.is_closed() and waiting.bytes() == []
     ending = write_bytes("panel", [], 200ms)
@@ -73,26 +97,7 @@ test "while the server has room, no silence costs a panel its next request" (
   })
 }
 
-// ## Connections
-
-test "a panel may be silent for minutes between requests, but not in the middle of one" {
-  with_server(() => {
-    request = hex("0001 0000 0002 01 07")
-    expect send("quiet", request) != []
-    expect send("stalled", request[..7]) == []
-
-    wait(11s)
-    expect is_closed("stalled")
-    wait(9m)
-    expect not is_closed("quiet")
-    wait(1m)
-    expect not is_closed("quiet")
-  })
-}
-
-test "a panel that connects and never sends anything stays connected" {
-  with_server(() => { expect not write_bytes("mute", [], 11m).is_closed() })
-}
+// ## A request that arrives slowly
 
 type Lead = nothing | an_answered_request | a_request_in_the_same_packet
 
@@ -131,7 +136,7 @@ fn trickle(connection: Str, bytes: [u8], over: Duration) -> (Reply, Duration) {
 
 test "a request may trickle in for nearly 10 seconds, however long the connection has been open" {
   with_server(() => {
-    for silence in [0s, 0s, 9m + 55s] {
+    for silence in [0s, 0s, each_silence()] {
       wait(silence)
       (reply, time) = trickle("slow", write_frame, over: 9500ms)
       expect reply.bytes() == write_confirmed and time >= 9500ms
@@ -148,16 +153,6 @@ test "a request that trickles in for longer is cut off at 10 seconds, and change
     expect reply.is_closed() and reply.bytes() == []
     expect 10s <= time <= 10200ms
     expect holding("reader") == before_write
-  })
-}
-
-test "a shutdown doesn't wait for an idle panel" {
-  with_server(() => {
-    expect send("panel", hex("0001 0000 0002 01 07")) != []
-    since = checkpoint()
-    send_sigterm()
-    expect since.exit_codes() == [0]
-    expect checkpoint().at - since.at < 1000
   })
 }
 
@@ -229,15 +224,6 @@ test "a panel that reads nothing for a minute is cut off, and its waiting write 
     wait(61s)
     expect catch_up(deaf).1 is :malformed  // That's how a reset shows.
     expect holding("other") == before_write
-  })
-}
-
-test "a panel that stops reading delays a shutdown by no more than 4 seconds" {
-  with_deaf_panel(_ => {
-    since = checkpoint()
-    send_sigterm()
-    expect since.exit_codes() == [0]
-    expect checkpoint().at - since.at <= 4000
   })
 }
 
@@ -362,7 +348,9 @@ test "a server that's full of polling panels turns a newcomer away" {
   expect_silent_guests_give_way([guest; places], each(Origin.all))
 }
 
-test "a panel that stops reading is dropped, with its waiting write, only as the server fills" {
+// Runs `scenario` on a server with one free place, nearly a minute after a panel sent a backlog of
+// reads and then `write_frame`. That panel has read no reply. The other connections are quiet.
+fn with_deaf_panel_and_one_free_place(scenario: fn(net.Conn)) {
   with_server("--min-dosing 0 --start-dosing 450", max_connections: places, () => {
     deaf = dial()
     expect Net.write(deaf, long_reads(backlog_size) + write_frame) is :sent
@@ -376,14 +364,20 @@ test "a panel that stops reading is dropped, with its waiting write, only as the
 
     for number in 0..places - 2 { expect send("quiet-{number}", poll_frame) == water_on }
     wait(40s)
-    if each(false, true) {
-      newcomers = [dial(), dial()]
-      expect tasks.map(newcomers, socket => exchange(socket, poll_frame)) == [water_on, water_on]
-      expect catch_up(deaf).1 is :malformed
-      for number in 0..places - 2 { expect holding("quiet-{number}") == [140_000, 450_000, 0, 0] }
-    } else {
-      expect catch_up(deaf).0.ends_with(write_confirmed)
-    }
+    scenario(deaf)
+  })
+}
+
+test "a panel that stops reading is kept, with its waiting write, while one place is free" {
+  with_deaf_panel_and_one_free_place(deaf => { expect catch_up(deaf).0.ends_with(write_confirmed) })
+}
+
+test "a panel that stops reading is dropped, with its waiting write, as the server fills" {
+  with_deaf_panel_and_one_free_place(deaf => {
+    newcomers = [dial(), dial()]
+    expect tasks.map(newcomers, socket => exchange(socket, poll_frame)) == [water_on, water_on]
+    expect catch_up(deaf).1 is :malformed
+    for number in 0..places - 2 { expect holding("quiet-{number}") == [140_000, 450_000, 0, 0] }
   })
 }
 
@@ -401,5 +395,26 @@ test "a full server keeps a panel that's slowly reading a backlog of replies" {
     }
 
     expect catch_up(slow).0.ends_with(write_confirmed)
+  })
+}
+
+// ## Shutting down
+
+test "a shutdown doesn't wait for an idle panel" {
+  with_server(() => {
+    expect send("panel", hex("0001 0000 0002 01 07")) != []
+    since = checkpoint()
+    send_sigterm()
+    expect since.exit_codes() == [0]
+    expect checkpoint().at - since.at < 1000
+  })
+}
+
+test "a panel that stops reading delays a shutdown by no more than 4 seconds" {
+  with_deaf_panel(_ => {
+    since = checkpoint()
+    send_sigterm()
+    expect since.exit_codes() == [0]
+    expect checkpoint().at - since.at <= 4000
   })
 }
