@@ -195,6 +195,13 @@ test "a starting rate above 0 gets no warning" {
   })
 }
 
+test "the warning and the button go by the last --min-dosing" {
+  with_server_output("--min-dosing 50 --min-dosing 0 --fixed-moisture 12", errors => {
+    expect errors == ""
+    press_stop()
+  })
+}
+
 // A dosing rate that `usual_limits` allow, in counts.
 type RateCount = Int where 0 <= it <= 1_200_000
 

@@ -1,6 +1,6 @@
 // What operators see as they run the mill from their panels, alone and at the same time.
 import tasks
-import server/scenarios { start, wait }
+import server/scenarios { close, start, wait }
 import ./main { with_server }
 import ./panel {
   after_write, ask, before_write, expect_illegal_value, framed, holding, input, let_go, press_stop,
@@ -174,6 +174,37 @@ test "the rate follows the drifting moisture in automatic, and then stands still
   })
 }
 
+test "going to manual at a flow of 0 keeps that rate of 0, and no earlier rate comes back" {
+  with_server("--min-dosing 0 --fixed-moisture 12", () => {
+    write(:target, [160_000, 450_000, 10_000])
+    write(:mode, [1])
+    write(:flow, [0])
+    expect input() == [120_000, 0, 0, 1]
+    write(:flow, [10_000, 0])
+    expect holding() == [160_000, 0, 10_000, 0]
+  })
+}
+
+test "a read may have an odd count if it ends with the mode, which the inputs don't have" {
+  with_server("--min-dosing 0 --fixed-moisture 12", () => {
+    write(:target, [160_000, 450_000, 10_000])
+    write(:mode, [1])
+    expect ask("panel", "03 0004 0003") == hex("03 06 0000 2710 0001")
+    expect ask("panel", "03 0002 0005") == hex("03 0a 0007 441e 0000 2710 0001")
+    expect ask("panel", "04 0004 0003") == hex("84 02")
+  })
+}
+
+test "automatic dosing goes on when no panel is left" {
+  with_server("--min-dosing 0 --fixed-moisture 12", () => {
+    write(:target, [160_000, 450_000, 10_000])
+    write(:mode, [1])
+    close("panel")
+    wait(20s)
+    expect holding("later") == [160_000, 476_190, 10_000, 1]
+  })
+}
+
 test "a restart begins in manual, with no flow" {
   with_server(() => {
     write(:flow, [10_000, 1])
@@ -300,6 +331,38 @@ test "a stop isn't undone by panels that write the flow, go to manual or let go 
     }))
 
     expect holding() == [160_000, 0, 20_000, 0]
+  })
+}
+
+test "a stop works under any unit ID" {
+  with_server("--min-dosing 0 --fixed-moisture 12", () => {
+    write(:target, [160_000, 450_000, 10_000])
+    stop = hex("0001 0000 0006 {each("00", "ff")} {stop_request}")
+    expect send("panel", stop) == stop
+    expect holding() == [160_000, 0, 10_000, 0]
+  })
+}
+
+test "a write of the rate that began before a stop, and ends after it, starts the water again" {
+  with_server("--min-dosing 0 --fixed-moisture 12", () => {
+    write(:target, [160_000, 450_000, 10_000])
+    late = framed(write_request(:rate, [300_000]))
+    expect send("panel", late[..late.size - 1]) == []
+    press_stop("other")
+    expect holding("other") == [160_000, 0, 10_000, 0]
+
+    wait(1s)
+    expect send("panel", late[late.size - 1..]) == framed("10 0002 0002")
+    expect holding() == [160_000, 300_000, 10_000, 0]
+  })
+}
+
+test "a restart forgets a stop" {
+  with_server("--min-dosing 0 --fixed-moisture 12 --start-dosing 450", () => {
+    press_stop()
+    expect holding() == [140_000, 0, 0, 0]
+    start([])
+    expect holding("later") == [140_000, 450_000, 0, 0]
   })
 }
 
