@@ -34,50 +34,58 @@ pub fn Device.answer(edit self, reading: Percent, request: Pdu) -> Pdu {
   spec moisture = (old @fixed_moisture else reading).units
   spec before = old @mill
   spec code = rules.exception_code(before, moisture, request)
+  spec is_legal = code == rules.no_exception
 
   // **Refusals.** A request that deserves an exception gets the fitting one, and changes nothing.
-  claim if code != 0 {
+  claim if not is_legal {
     result.size == 2 and result[0] == (request[0] | 0x80) and result[1] == code and @mill == before
   }
 
   // **Reads.** Any other read gets whole values, all for the one moisture and mill as they are now.
-  claim if code == 0 and request[0] == 4 {
-    rules.has_read_layout(result, request) and every address in [0, 2, 4, 6] {
-      rules.shows(result, request, address, rules.input(before, moisture, address))
+  claim if is_legal and rules.function(request) is :read_input {
+    rules.has_read_layout(result, request) and every value in rules.Input.all {
+      rules.shows_input(result, request, value, rules.input(before, moisture, value))
     }
   }
 
-  claim if code == 0 and request[0] == 3 {
-    rules.has_read_layout(result, request) and every address in [0, 2, 4, 6, 10] {
-      rules.shows(result, request, address, rules.holding(before, moisture, address))
+  claim if is_legal and rules.function(request) is :read_holding {
+    rules.has_read_layout(result, request) and every value in rules.Holding.all {
+      rules.shows_holding(result, request, value, rules.holding(before, moisture, value))
     }
   }
 
   // **Writes.** Any other write is confirmed. Unless it's a stop, it stores exactly what was sent
   // and keeps the rest. Only an automatic rate moves by itself.
-  claim if code == 0 and request[0] is 6 | 16 { result == request[..5] }
-  claim if code == 0 and request[0] is 6 | 16 and not rules.is_stop(request) {
-    every address in [0, 2, 4, 6] {
-      (address == 2 and @mill.mode is :automatic)
-        or rules.holding(@mill, moisture, address)
-          == rules.sent_or_kept(before, moisture, request, address)
+  claim if is_legal and rules.is_write(request) { result == request[..5] }
+  claim if is_legal and rules.is_write(request) and not rules.is_stop(request) {
+    every value in rules.Holding.all {
+      (value is :rate and @mill.mode is :automatic)
+        or rules.holding(@mill, moisture, value)
+          == rules.sent_or_kept(before, moisture, request, value)
     }
   }
 
   // **Stopping.** A stop that's confirmed turns the water off. It stays off, and reads as 0, until
   // a write that's confirmed sets a rate or goes to automatic.
-  claim if rules.is_stop(request) and result[0] == request[0] { rules.is_stopped(@mill) }
-  claim if rules.is_stopped(before) and not rules.is_stopped(@mill) {
-    request[0] is 6 | 16
-      and result[0] == request[0]
-      and (rules.covers(request, 2) or rules.writes(request, 6, 1))
+  claim if rules.is_stop(request) and rules.confirms_write(result, request) {
+    rules.is_stopped(@mill)
   }
 
-  claim if rules.is_stopped(before) and result[0] == 3 { rules.shows(result, request, 2, 0) }
-  claim if rules.is_stopped(before) and result[0] == 4 { rules.shows(result, request, 4, 0) }
+  claim if rules.is_stopped(before) and not rules.is_stopped(@mill) {
+    rules.confirms_write(result, request)
+      and (rules.covers(request, :rate) or rules.writes(request, :mode, rules.automatic))
+  }
+
+  claim if rules.is_stopped(before) and rules.function(result) is :read_holding {
+    rules.shows_holding(result, request, :rate, 0)
+  }
+
+  claim if rules.is_stopped(before) and rules.function(result) is :read_input {
+    rules.shows_input(result, request, :rate, 0)
+  }
 
   // **The button.** It never changes the target or the flow, and only a stop changes anything.
-  claim if rules.covers(request, 10) {
+  claim if rules.covers(request, :button) {
     @mill.setpoints.target_moisture == before.setpoints.target_moisture
       and @mill.setpoints.wheat_flow == before.setpoints.wheat_flow
       and (rules.is_stop(request) or @mill == before)
@@ -86,20 +94,21 @@ pub fn Device.answer(edit self, reading: Percent, request: Pdu) -> Pdu {
   // **Harm.** Whatever a client sends, it can't move the limits, change a setpoint without being
   // told so, or leave one with a value that nobody sent whole.
   claim @mill.limits == before.limits and @fixed_moisture == old @fixed_moisture
-  claim @mill == before or (request[0] is 6 | 16 and result[0] == request[0])
+  claim @mill == before or rules.confirms_write(result, request)
   claim @mill.setpoints.target_moisture == before.setpoints.target_moisture
     or rules.carries(request, @mill.setpoints.target_moisture.units)
   claim @mill.setpoints.wheat_flow == before.setpoints.wheat_flow
     or rules.carries(request, @mill.setpoints.wheat_flow.units)
 
   // Nor can it switch the mode with a write that's aimed at something else.
-  claim @mill.mode == before.mode or rules.covers(request, 6) or rules.is_stop(request)
+  claim @mill.mode == before.mode or rules.covers(request, :mode) or rules.is_stop(request)
 
   // Nor can it jolt the water: a manual rate was in force just before, was sent whole, or is the
   // 0 of a stop.
   claim if @mill.mode is :manual {
     @mill.setpoints.dosing_rate.units == rules.rate(before, moisture)
-      or (rules.covers(request, 2) and rules.carries(request, @mill.setpoints.dosing_rate.units))
+      or (rules.covers(request, :rate)
+        and rules.carries(request, @mill.setpoints.dosing_rate.units))
       or (rules.is_stop(request) and @mill.setpoints.dosing_rate == 0)
   }
 
@@ -131,8 +140,8 @@ fn carry_out(edit mill: Mill, moisture: Percent, request: Pdu) -> Pdu fails Exce
 // The contents of the input registers, at two bytes each.
 fn input_registers(mill: Mill, moisture: Percent) -> List<u8> {
   claim result.size == 16
-  claim every address in [0, 2, 4, 6] {
-    value_at(result, 2 * address) == rules.input(mill, moisture.units, address)
+  claim every value in rules.Input.all {
+    value_at(result, 2 * value.address) == rules.input(mill, moisture.units, value)
   }
 
   var registers = List<u8>()
@@ -145,9 +154,9 @@ fn input_registers(mill: Mill, moisture: Percent) -> List<u8> {
 
 // The contents of the holding registers, at two bytes each.
 fn holding_registers(mill: Mill, moisture: Percent) -> List<u8> {
-  claim result.size == 14 and word_at(result, 12) == rules.holding(mill, moisture.units, 6)
-  claim every address in [0, 2, 4] {
-    value_at(result, 2 * address) == rules.holding(mill, moisture.units, address)
+  claim result.size == 14 and word_at(result, 12) == rules.holding(mill, moisture.units, :mode)
+  claim every value in [rules.Holding.target, :rate, :flow] {
+    value_at(result, 2 * value.address) == rules.holding(mill, moisture.units, value)
   }
 
   setpoints = mill.in_force(moisture)
