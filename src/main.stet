@@ -46,10 +46,9 @@ spec fn Options.describe(self, mill: Mill) -> Bool {
     and mill.limits.max.dosing_rate == @max_dosing
     and mill.limits.min.wheat_flow == 0
     and mill.limits.max.wheat_flow == @max_flow
-    and mill.setpoints.target_moisture == (@start_target else @min_target)
-    and mill.setpoints.dosing_rate == (@start_dosing else @min_dosing)
-    and mill.setpoints.wheat_flow == 0
-    and mill.mode is :manual
+    and mill.target_moisture == (@start_target else @min_target)
+    and mill.dosing == :manual(@start_dosing else @min_dosing)
+    and mill.wheat_flow == 0
 }
 
 fn Options.mill(self) -> Mill {

@@ -7,7 +7,7 @@ import ./water
 pub data Setpoints {
   target_moisture: Percent,
   dosing_rate: LitersPerHour,
-  wheat_flow: KilogramsPerHour = 0,
+  wheat_flow: KilogramsPerHour,
 }
 
 // Both ends are allowed.
@@ -31,24 +31,39 @@ pub table Status   | code: u32 {
   need_above_limit | 3
 }
 
-// In automatic, the dosing rate that's kept here isn't used. `in_force` has the real one.
+// Only manual has a rate to keep. `Mill.in_force` works out an automatic one.
+pub type Dosing = manual(LitersPerHour) | automatic
+
 pub type Mill {
   pub readonly limits: Limits,
-  pub readonly setpoints: Setpoints,
-  pub readonly mode: Mode,
+  pub readonly target_moisture: Percent,
+  pub readonly wheat_flow: KilogramsPerHour,
+  pub readonly dosing: Dosing,
 }
   // **Limits.** A setpoint is never outside the limits that the mill configured.
-  claim @limits.min.target_moisture <= @setpoints.target_moisture <= @limits.max.target_moisture
-  claim @limits.min.dosing_rate <= @setpoints.dosing_rate <= @limits.max.dosing_rate
-  claim @limits.min.wheat_flow <= @setpoints.wheat_flow <= @limits.max.wheat_flow
+  claim @limits.min.target_moisture <= @target_moisture <= @limits.max.target_moisture
+  claim @limits.min.wheat_flow <= @wheat_flow <= @limits.max.wheat_flow
+  claim match @dosing {
+    :manual(rate) => @limits.min.dosing_rate <= rate <= @limits.max.dosing_rate
+    :automatic => @limits.min.dosing_rate <= @limits.max.dosing_rate
+  }
 
-// Returns none if a setpoint is outside its limits.
+// Returns a mill in manual, or none if a setpoint is outside its limits.
 pub fn Mill.of(limits: Limits, setpoints: Setpoints) -> Mill? {
-  if limits.allow(setpoints) { Mill { limits, setpoints, mode: :manual } } else { none }
+  if not limits.allow(setpoints) { return none }
+  Setpoints { target_moisture, dosing_rate, wheat_flow } = setpoints
+  Mill { limits, target_moisture, wheat_flow, dosing: :manual(dosing_rate) }
+}
+
+pub fn Mill.mode(self) -> Mode {
+  match @dosing {
+    :manual(_) => :manual
+    :automatic => :automatic
+  }
 }
 
 pub fn Mill.need(self, moisture: Percent) -> LitersPerHour {
-  water.need(@setpoints.wheat_flow, moisture, @setpoints.target_moisture)
+  water.need(@wheat_flow, moisture, @target_moisture)
 }
 
 // The setpoints that apply at this moisture. The automatic rate is worked out each time that it's
@@ -57,17 +72,16 @@ pub fn Mill.in_force(self, moisture: Percent) -> Setpoints {
   // **Harm.** However wet or dry the wheat is, the water stays within the mill's limits.
   claim @limits.min.dosing_rate <= result.dosing_rate <= @limits.max.dosing_rate
 
-  match @mode {
-    :manual => @setpoints
-    :automatic => Setpoints {
-      ..@setpoints,
-      dosing_rate: min(max(@need(moisture), @limits.min.dosing_rate), @limits.max.dosing_rate),
-    }
+  dosing_rate = match @dosing {
+    :manual(rate) => rate
+    :automatic => min(max(@need(moisture), @limits.min.dosing_rate), @limits.max.dosing_rate)
   }
+
+  Setpoints { target_moisture: @target_moisture, dosing_rate, wheat_flow: @wheat_flow }
 }
 
 pub fn Mill.status(self, moisture: Percent) -> Status {
-  if @mode is :manual { return :manual }
+  if @dosing is :manual(_) { return :manual }
 
   need = @need(moisture)
   if need < @limits.min.dosing_rate { return :need_below_limit }
@@ -75,10 +89,16 @@ pub fn Mill.status(self, moisture: Percent) -> Status {
   :following_need
 }
 
-// Changes all the setpoints and the mode, or returns false and changes nothing.
+// Changes all the setpoints and the mode, or returns false and changes nothing. The dosing rate has
+// to be within its limits in either mode, but is kept only in manual.
 pub fn Mill.change(edit self, setpoints: Setpoints, mode: Mode) -> Bool {
   if not @limits.allow(setpoints) { return false }
-  @setpoints = setpoints
-  @mode = mode
+  @target_moisture = setpoints.target_moisture
+  @wheat_flow = setpoints.wheat_flow
+  @dosing = match mode {
+    :manual => :manual(setpoints.dosing_rate)
+    :automatic => :automatic
+  }
+
   true
 }

@@ -59,7 +59,7 @@ pub fn Device.answer(edit self, reading: Percent, request: Pdu) -> Pdu {
   claim if is_legal and rules.is_write(request) { result == request[..5] }
   claim if is_legal and rules.is_write(request) and not rules.is_stop(request) {
     every value in rules.Holding.all {
-      (value is :rate and @mill.mode is :automatic)
+      (value is :rate and @mill.dosing is :automatic)
         or rules.holding(@mill, moisture, value)
           == rules.sent_or_kept(before, moisture, request, value)
     }
@@ -86,8 +86,8 @@ pub fn Device.answer(edit self, reading: Percent, request: Pdu) -> Pdu {
 
   // **The button.** It never changes the target or the flow, and only a stop changes anything.
   claim if rules.covers(request, :button) {
-    @mill.setpoints.target_moisture == before.setpoints.target_moisture
-      and @mill.setpoints.wheat_flow == before.setpoints.wheat_flow
+    @mill.target_moisture == before.target_moisture
+      and @mill.wheat_flow == before.wheat_flow
       and (rules.is_stop(request) or @mill == before)
   }
 
@@ -95,21 +95,21 @@ pub fn Device.answer(edit self, reading: Percent, request: Pdu) -> Pdu {
   // told so, or leave one with a value that nobody sent whole.
   claim @mill.limits == before.limits and @fixed_moisture == old @fixed_moisture
   claim @mill == before or rules.confirms_write(result, request)
-  claim @mill.setpoints.target_moisture == before.setpoints.target_moisture
-    or rules.carries(request, @mill.setpoints.target_moisture.units)
-  claim @mill.setpoints.wheat_flow == before.setpoints.wheat_flow
-    or rules.carries(request, @mill.setpoints.wheat_flow.units)
+  claim @mill.target_moisture == before.target_moisture
+    or rules.carries(request, @mill.target_moisture.units)
+  claim @mill.wheat_flow == before.wheat_flow or rules.carries(request, @mill.wheat_flow.units)
 
   // Nor can it switch the mode with a write that's aimed at something else.
-  claim @mill.mode == before.mode or rules.covers(request, :mode) or rules.is_stop(request)
+  claim (@mill.dosing is :automatic) == (before.dosing is :automatic)
+    or rules.covers(request, :mode)
+    or rules.is_stop(request)
 
   // Nor can it jolt the water: a manual rate was in force just before, was sent whole, or is the
   // 0 of a stop.
-  claim if @mill.mode is :manual {
-    @mill.setpoints.dosing_rate.units == rules.rate(before, moisture)
-      or (rules.covers(request, :rate)
-        and rules.carries(request, @mill.setpoints.dosing_rate.units))
-      or (rules.is_stop(request) and @mill.setpoints.dosing_rate == 0)
+  claim if @mill.dosing is :manual(rate) {
+    rate.units == rules.rate(before, moisture)
+      or (rules.covers(request, :rate) and rules.carries(request, rate.units))
+      or (rules.is_stop(request) and rate == 0)
   }
 
   claim never panics  // A panic here would end the server for every panel.
@@ -164,7 +164,7 @@ fn holding_registers(mill: Mill, moisture: Percent) -> List<u8> {
   registers.put_be32(u32(setpoints.target_moisture.units))
   registers.put_be32(u32(setpoints.dosing_rate.units))
   registers.put_be32(u32(setpoints.wheat_flow.units))
-  registers.put_be16(mill.mode.code)
+  registers.put_be16(mill.mode().code)
   registers
 }
 
@@ -204,7 +204,12 @@ fn write_stop_button(edit mill: Mill, contents: [u8]) fails Exception {
   match contents {
     [0, 0] => {}  // The button was let go.
     [0, 1] => {
-      stopped = Setpoints { ..mill.setpoints, dosing_rate: 0 }
+      stopped = Setpoints {
+        target_moisture: mill.target_moisture,
+        dosing_rate: 0,
+        wheat_flow: mill.wheat_flow,
+      }
+
       if not mill.change(stopped, :manual) { fail Exception.illegal_data_value }
     }
     else => fail Exception.illegal_data_value

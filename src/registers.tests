@@ -5,11 +5,11 @@ import ./wire { hex }
 // 0006 ddd0, and may go from 0000 c350 to 0012 4f80. The flow is 0, and may go up to 0001 86a0.
 fn new_mill(min_dosing: LitersPerHour = 50) -> Mill {
   limits = Limits {
-    min: Setpoints { target_moisture: 14, dosing_rate: min_dosing },
+    min: Setpoints { target_moisture: 14, dosing_rate: min_dosing, wheat_flow: 0 },
     max: Setpoints { target_moisture: 18, dosing_rate: 1_200, wheat_flow: 100_000 },
   }
 
-  Mill.of(limits, Setpoints { target_moisture: 16, dosing_rate: 450 })
+  Mill.of(limits, Setpoints { target_moisture: 16, dosing_rate: 450, wheat_flow: 0 })
     else panic("those are within the limits")
 }
 
@@ -17,7 +17,7 @@ fn new_mill(min_dosing: LitersPerHour = 50) -> Mill {
 fn outcome_of(request: Str) -> (List<u8>, Setpoints) {
   var device = Device(new_mill(), none)
   reply = device.answer(12.3456, hex(request))
-  (reply, device.mill.setpoints)
+  (reply, device.mill.in_force(12.3456))
 }
 
 // Returns the reply to a request that mustn't change anything.
@@ -102,11 +102,14 @@ test "a read's count and length are checked before its address" {
 
 test "a write changes the setpoints that it covers, and no other" {
   expect outcome_of("10 0000 0002 04 0002 8488")
-    == (hex("10 0000 0002"), Setpoints { target_moisture: 16.5, dosing_rate: 450 })
+    == (hex("10 0000 0002"), Setpoints { target_moisture: 16.5, dosing_rate: 450, wheat_flow: 0 })
   expect outcome_of("10 0002 0002 04 0007 a121")
-    == (hex("10 0002 0002"), Setpoints { target_moisture: 16, dosing_rate: 500.001 })
+    == (hex("10 0002 0002"), Setpoints { target_moisture: 16, dosing_rate: 500.001, wheat_flow: 0 })
   expect outcome_of("10 0000 0004 08 0002 8488 0007 a121")
-    == (hex("10 0000 0004"), Setpoints { target_moisture: 16.5, dosing_rate: 500.001 })
+    == (
+      hex("10 0000 0004"),
+      Setpoints { target_moisture: 16.5, dosing_rate: 500.001, wheat_flow: 0 },
+    )
 }
 
 test "the flow may be written alone, or with the setpoints before it" {
@@ -120,9 +123,9 @@ test "the flow may be written alone, or with the setpoints before it" {
 
 test "a setpoint may be exactly at a limit" {
   expect outcome_of("10 0000 0004 08 0002 22e0 0012 4f80").1
-    == Setpoints { target_moisture: 14, dosing_rate: 1_200 }
+    == Setpoints { target_moisture: 14, dosing_rate: 1_200, wheat_flow: 0 }
   expect outcome_of("10 0000 0004 08 0002 bf20 0000 c350").1
-    == Setpoints { target_moisture: 18, dosing_rate: 50 }
+    == Setpoints { target_moisture: 18, dosing_rate: 50, wheat_flow: 0 }
 }
 
 test "a target outside its limits is an illegal value, and a good dosing rate isn't stored" {
@@ -228,7 +231,7 @@ test "in automatic, the rate is held at a limit only when the need is past it" {
     (476_191, 500_000, 476_191, 2),
     (400_000, 476_189, 476_189, 3),
   )
-  lowest = Setpoints { target_moisture: 16, dosing_rate: LitersPerHour.units(low) }
+  lowest = Setpoints { target_moisture: 16, dosing_rate: LitersPerHour.units(low), wheat_flow: 0 }
   highest = Setpoints { ..lowest, dosing_rate: LitersPerHour.units(high), wheat_flow: 10_000 }
   mill = Mill.of(Limits { min: lowest, max: highest }, highest) else panic("that's at the limits")
 

@@ -95,11 +95,11 @@ pub spec fn need(flow: Int, moisture: Int, target: Int) -> Int {
 }
 
 spec fn need_of(mill: Mill, moisture: Int) -> Int {
-  need(mill.setpoints.wheat_flow.units, moisture, mill.setpoints.target_moisture.units)
+  need(mill.wheat_flow.units, moisture, mill.target_moisture.units)
 }
 
 spec fn status(mill: Mill, moisture: Int) -> Status {
-  if mill.mode is :manual { return :manual }
+  if mill.dosing is :manual(_) { return :manual }
   if need_of(mill, moisture) < mill.limits.min.dosing_rate.units { return :below_limits }
   if need_of(mill, moisture) > mill.limits.max.dosing_rate.units { return :above_limits }
   :within_limits
@@ -107,20 +107,20 @@ spec fn status(mill: Mill, moisture: Int) -> Status {
 
 // The dosing rate in force.
 pub spec fn rate(mill: Mill, moisture: Int) -> Int {
+  if mill.dosing is :manual(kept) { return kept.units }
   match status(mill, moisture) {
-    :manual => mill.setpoints.dosing_rate.units
-    :within_limits => need_of(mill, moisture)
     :below_limits => mill.limits.min.dosing_rate.units
     :above_limits => mill.limits.max.dosing_rate.units
+    else => need_of(mill, moisture)
   }
 }
 
 pub spec fn holding(mill: Mill, moisture: Int, value: Holding) -> Int {
   match value {
-    :target => mill.setpoints.target_moisture.units
+    :target => mill.target_moisture.units
     :rate => rate(mill, moisture)
-    :flow => mill.setpoints.wheat_flow.units
-    :mode => if mill.mode is :manual { manual } else { automatic }
+    :flow => mill.wheat_flow.units
+    :mode => if mill.dosing is :manual(_) { manual } else { automatic }
     :button => released
   }
 }
@@ -135,9 +135,7 @@ pub spec fn input(mill: Mill, moisture: Int, value: Input) -> Int {
 }
 
 // Whether the water is off, whatever the moisture.
-pub spec fn is_stopped(mill: Mill) -> Bool {
-  mill.mode is :manual and mill.setpoints.dosing_rate.units == 0
-}
+pub spec fn is_stopped(mill: Mill) -> Bool { mill.dosing is :manual(kept) and kept.units == 0 }
 
 // ## Requests
 
