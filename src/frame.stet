@@ -44,6 +44,7 @@ pub fn Header.reply(self, pdu: Pdu) -> List<u8> {
   claim word_at(result, 0) == @transaction and result[6] == @unit
 
   var bytes = List<u8>()
+  bytes.reserve(header_size + pdu.size)
   bytes.put_be16(@transaction)
   bytes.put_be16(0)
   bytes.put_be16(u16(pdu.size + 1))

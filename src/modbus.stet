@@ -17,8 +17,24 @@ pub table Exception    | code: u8 {
 // A run of adjacent registers.
 pub data Span { start: u16, count: u16 }
 
+pub fn Span.contains(self, other: Span) -> Bool {
+  @start <= other.start and Int(other.start) + other.count <= Int(@start) + @count
+}
+
+// Where one number is. If it takes two registers, its high word is in the first.
+pub type Place = Span where it.count is 1 | 2
+
+// How many bytes into this span's contents a place starts.
+fn Span.offset_of(self, place: Place) -> Int { 2 * (Int(place.start) - @start) }
+
 // The contents have two bytes for each register, high byte first.
 pub data Write { span: Span, contents: List<u8> } where contents.size == 2 * Int(span.count)
+
+// Returns none if the write doesn't cover this place.
+pub fn Write.get(self, place: Place) -> u32? {
+  at = @span.offset_of(place)
+  if place.count == 1 { u32(try @contents.be16(at)) } else { @contents.be32(at) }
+}
 
 pub type Request = read_holding(Span) | read_input(Span) | write(Write)
 
@@ -58,10 +74,30 @@ fn word_at(pdu: Pdu, at: Size) -> u16 fails Exception {
   pdu.be16(at) else fail Exception.illegal_data_value
 }
 
-pub fn read_reply(function: u8, contents: [u8]) -> Pdu {
-  require contents.size <= 2 * max_read_count
+// A reply to a read has a function code and a byte count, and then the span's contents.
+pub data ReadReply { span: Span, pdu: Pdu } where pdu.size == 2 + 2 * Int(span.count)
 
-  concat([[function, u8(contents.size)], contents])
+// Each register holds 0 until it's set.
+pub fn ReadReply.new(function: u8, span: Span) -> ReadReply {
+  require span.count <= max_read_count
+
+  byte_count = 2 * Int(span.count)
+  var pdu = List.filled(2 + byte_count, u8(0))
+  pdu[0] = function
+  pdu[1] = u8(byte_count)
+  ReadReply { span, pdu }
+}
+
+// Works the number out only if the read asked for this place.
+pub fn ReadReply.set(edit self, place: Place, number: fn() -> Int) {
+  if not @span.contains(place) { return }
+
+  at = 2 + @span.offset_of(place)
+  if place.count == 1 {
+    @pdu.store_be16(at, u16(number()))
+  } else {
+    @pdu.store_be32(at, u32(number()))
+  }
 }
 
 // Either kind of write is confirmed by repeating the start of its request.

@@ -1,19 +1,35 @@
-// The register map, and what each request does to it. A value takes two registers, with its high
-// word in the first, which has an even address. Only the mode takes one, at the end of its table,
-// and the stop button, which stands apart from the tables.
+// The register map, and what each request does to it.
 must not panic
 
 import ./frame { Pdu }
 import ./mill { Mill, Mode, Setpoints }
-import ./modbus { Exception, Span, Write }
+import ./modbus { Exception, Place, ReadReply, Span, Write }
 import ./moisture { Reading }
-import ./rules { value_at, word_at }
+import ./rules
 import ./units { KilogramsPerHour, LitersPerHour, Percent }
 
-const dosing_rate_address = 2
+// These two tables are the only code that says where a value is.
+table Input   | span: Place {
+  moisture    | Span { start: 0, count: 2 }
+  need        | Span { start: 2, count: 2 }
+  dosing_rate | Span { start: 4, count: 2 }
+  status      | Span { start: 6, count: 2 }
+}
 
-// Any other span that covers the button runs past the holding table, and is refused for that.
-const stop_button = Span { start: 10, count: 1 }
+// The gap before the stop button means that it can be read or written only by itself.
+table Holding     | span: Place {
+  target_moisture | Span { start: 0, count: 2 }
+  dosing_rate     | Span { start: 2, count: 2 }
+  wheat_flow      | Span { start: 4, count: 2 }
+  mode            | Span { start: 6, count: 1 }
+  stop_button     | Span { start: 10, count: 1 }
+}
+
+const input_spans = Input.all.map(value => value.span)
+const holding_spans = Holding.all.map(value => value.span)
+
+const button_released = 0
+const button_pressed = 1
 
 // The state that all connections share.
 pub type Device {
@@ -121,15 +137,13 @@ pub fn Device.answer(edit self, reading: Percent, request: Pdu) -> Pdu {
 
 fn carry_out(edit mill: Mill, moisture: Percent, request: Pdu) -> Pdu fails Exception {
   match modbus.parse_request(request) {
-    :read_holding(span) if span == stop_button => modbus.read_reply(request[0], [0, 0])
-    :read_holding(span) =>
-      modbus.read_reply(request[0], read(holding_registers(mill, moisture), span))
-    :read_input(span) => modbus.read_reply(request[0], read(input_registers(mill, moisture), span))
-    :write(change) => {
-      if change.span == stop_button {
-        write_stop_button(edit mill, change.contents)
+    :read_input(span) => read_input(mill, moisture, request[0], span)
+    :read_holding(span) => read_holding(mill, moisture, request[0], span)
+    :write(sent) => {
+      if sent.span == Holding.stop_button.span {
+        write_stop_button(edit mill, sent)
       } else {
-        write(edit mill, moisture, change)
+        write_settings(edit mill, moisture, sent)
       }
 
       modbus.write_reply(request)
@@ -137,91 +151,95 @@ fn carry_out(edit mill: Mill, moisture: Percent, request: Pdu) -> Pdu fails Exce
   }
 }
 
-// The contents of the input registers, at two bytes each.
-fn input_registers(mill: Mill, moisture: Percent) -> List<u8> {
-  claim result.size == 16
-  claim every value in rules.Input.all {
-    value_at(result, 2 * value.address) == rules.input(mill, moisture.units, value)
+fn read_input(mill: Mill, moisture: Percent, function: u8, span: Span) -> Pdu fails Exception {
+  claim if succeeds { result.size == 2 + 2 * span.count }
+  claim if succeeds {
+    every value in rules.Input.all {
+      at = 2 + 2 * (value.address - span.start)
+      if 2 <= at < result.size {
+        rules.value_at(result, at) == rules.input(mill, moisture.units, value)
+      }
+    }
   }
 
-  var registers = List<u8>()
-  registers.put_be32(u32(moisture.units))
-  registers.put_be32(u32(mill.need(moisture).units))
-  registers.put_be32(u32(mill.in_force(moisture).dosing_rate.units))
-  registers.put_be32(mill.status(moisture).code)
-  registers
+  check_whole_values(span, input_spans)
+
+  var reply = ReadReply(function, span)
+  reply.set(Input.moisture.span, () => moisture.units)
+  reply.set(Input.need.span, () => mill.need(moisture).units)
+  reply.set(Input.dosing_rate.span, () => mill.in_force(moisture).dosing_rate.units)
+  reply.set(Input.status.span, () => mill.status(moisture).code)
+  reply.pdu
 }
 
-// The contents of the holding registers, at two bytes each.
-fn holding_registers(mill: Mill, moisture: Percent) -> List<u8> {
-  claim result.size == 14 and word_at(result, 12) == rules.holding(mill, moisture.units, :mode)
-  claim every value in [rules.Holding.target, :rate, :flow] {
-    value_at(result, 2 * value.address) == rules.holding(mill, moisture.units, value)
+fn read_holding(mill: Mill, moisture: Percent, function: u8, span: Span) -> Pdu fails Exception {
+  claim if succeeds { result.size == 2 + 2 * span.count }
+  claim if succeeds {
+    every value in rules.Holding.all {
+      at = 2 + 2 * (value.address - span.start)
+      if 2 <= at < result.size {
+        rules.holding_at(result, at, value) == rules.holding(mill, moisture.units, value)
+      }
+    }
   }
 
-  setpoints = mill.in_force(moisture)
-  var registers = List<u8>()
-  registers.put_be32(u32(setpoints.target_moisture.units))
-  registers.put_be32(u32(setpoints.dosing_rate.units))
-  registers.put_be32(u32(setpoints.wheat_flow.units))
-  registers.put_be16(mill.mode().code)
-  registers
+  check_whole_values(span, holding_spans)
+
+  var reply = ReadReply(function, span)
+  reply.set(Holding.target_moisture.span, () => mill.target_moisture.units)
+  reply.set(Holding.dosing_rate.span, () => mill.in_force(moisture).dosing_rate.units)
+  reply.set(Holding.wheat_flow.span, () => mill.wheat_flow.units)
+  reply.set(Holding.mode.span, () => mill.mode().code)
+  reply.set(Holding.stop_button.span, () => button_released)
+  reply.pdu
 }
 
-// Undoes `holding_registers`. Returns none if the target is over 100%, or there's no such mode.
-fn settings_in(registers: [u8]) -> (Setpoints, Mode)? {
-  setpoints = Setpoints {
-    target_moisture: try units.percent_of_count(try registers.be32(0)),
-    dosing_rate: LitersPerHour.units(try registers.be32(4)),
-    wheat_flow: KilogramsPerHour.units(try registers.be32(8)),
-  }
-
-  code = try registers.be16(12)
-  (setpoints, try Mode.all.first_where(mode => mode.code == code))
-}
-
-fn read(registers: [u8], span: Span) -> [u8] fails Exception {
-  (start, end) = locate_whole_values(registers, span)
-  registers[start..end]
-}
-
-// Works out what the registers would hold afterward, and has the mill take all of that or none.
+// Works out the setpoints and the mode afterward, and has the mill take all of that or none.
 // That starts from the rate in force, so going to manual keeps it unless the write has another.
-fn write(edit mill: Mill, moisture: Percent, change: Write) fails Exception {
-  before = holding_registers(mill, moisture)
-  (start, end) = locate_whole_values(before, change.span)
-  after = concat([before[..start], change.contents, before[end..]])
+fn write_settings(edit mill: Mill, moisture: Percent, sent: Write) fails Exception {
+  check_whole_values(sent.span, holding_spans)
 
-  (setpoints, mode) = settings_in(after) else fail Exception.illegal_data_value
-  covers_rate = start <= 2 * dosing_rate_address < end
-  if covers_rate and mode is :automatic { fail Exception.illegal_data_value }
+  var setpoints = mill.in_force(moisture), mode = mill.mode()
+  if sent.get(Holding.mode.span) is some(code) {
+    mode = Mode.all.first_where(known => known.code == code) else fail Exception.illegal_data_value
+  }
+
+  if sent.get(Holding.target_moisture.span) is some(count) {
+    setpoints.target_moisture = units.percent_of_count(count) else fail Exception.illegal_data_value
+  }
+
+  if sent.get(Holding.dosing_rate.span) is some(count) {
+    if mode is :automatic { fail Exception.illegal_data_value }
+    setpoints.dosing_rate = LitersPerHour.units(count)
+  }
+
+  if sent.get(Holding.wheat_flow.span) is some(count) {
+    setpoints.wheat_flow = KilogramsPerHour.units(count)
+  }
+
   if not mill.change(setpoints, mode) { fail Exception.illegal_data_value }
 }
 
 // A stop is held to the mill's limits like any write to the rate, so it's refused if they don't
 // allow 0.
-fn write_stop_button(edit mill: Mill, contents: [u8]) fails Exception {
-  match contents {
-    [0, 0] => {}  // The button was let go.
-    [0, 1] => {
-      stopped = Setpoints {
-        target_moisture: mill.target_moisture,
-        dosing_rate: 0,
-        wheat_flow: mill.wheat_flow,
-      }
+fn write_stop_button(edit mill: Mill, sent: Write) fails Exception {
+  position = sent.get(Holding.stop_button.span)
+  if position == button_released { return }
+  if position != button_pressed { fail Exception.illegal_data_value }
 
-      if not mill.change(stopped, :manual) { fail Exception.illegal_data_value }
-    }
-    else => fail Exception.illegal_data_value
+  stopped = Setpoints {
+    target_moisture: mill.target_moisture,
+    dosing_rate: 0,
+    wheat_flow: mill.wheat_flow,
   }
+
+  if not mill.change(stopped, :manual) { fail Exception.illegal_data_value }
 }
 
-// Returns where a span's bytes start and end, if it covers only whole values that exist. Reads
-// are held to that too, since two reads of a half each could have a change between them.
-fn locate_whole_values(registers: [u8], span: Span) -> (Size, Size) fails Exception {
-  start = 2 * Int(span.start)
-  end = start + 2 * Int(span.count)
-  splits_a_value = span.start % 2 != 0 or (span.count % 2 != 0 and end != registers.size)
-  if splits_a_value or end > registers.size { fail Exception.illegal_data_address }
-  (start, end)
+// Refuses a span unless the values that are wholly inside it fill it, which rules out half a value
+// and a register that isn't in the map. Reads are held to that too, since two reads of a half each
+// could have a change between them.
+fn check_whole_values(span: Span, values: [Span]) fails Exception {
+  filled = values.sum(value => if span.contains(value) { Int(value.count) } else { 0 })
+  if filled != span.count { fail Exception.illegal_data_address }
 }

@@ -68,6 +68,10 @@ pub spec fn value_at(bytes: [u8], at: Int) -> Int {
   65_536 * word_at(bytes, at) + word_at(bytes, at + 2)
 }
 
+pub spec fn holding_at(bytes: [u8], at: Int, value: Holding) -> Int {
+  if value.registers == 1 { word_at(bytes, at) } else { value_at(bytes, at) }
+}
+
 // ## Frames
 
 // How many bytes follow a header's first six.
@@ -183,7 +187,7 @@ pub spec fn covers(request: [u8], value: Holding) -> Bool { covers_address(reque
 pub spec fn sent(write: [u8], value: Holding) -> Int {
   if function(write) is :write_single { return word_at(write, 3) }
   at = 6 + 2 * (value.address - start(write))
-  if value.registers == 1 { word_at(write, at) } else { value_at(write, at) }
+  holding_at(write, at, value)
 }
 
 pub spec fn writes(request: [u8], value: Holding, number: Int) -> Bool {
@@ -244,8 +248,7 @@ pub spec fn has_read_layout(reply: [u8], read: [u8]) -> Bool {
 // Whether a reply has this number for this value, if the read asked for it.
 pub spec fn shows_holding(reply: [u8], read: [u8], value: Holding, number: Int) -> Bool {
   at = 2 + 2 * (value.address - start(read))
-  not covers(read, value)
-    or number == (if value.registers == 1 { word_at(reply, at) } else { value_at(reply, at) })
+  not covers(read, value) or number == holding_at(reply, at, value)
 }
 
 pub spec fn shows_input(reply: [u8], read: [u8], value: Input, number: Int) -> Bool {
