@@ -3,8 +3,7 @@
 import cli
 import net
 import tasks
-import server/listener
-import ./crowd { Connections, Crowd }
+import ./crowd
 import ./mill { Limits, Mill, Setpoints }
 import ./moisture { Reading }
 import ./registers { Device }
@@ -82,34 +81,22 @@ fn main() {
   // **No other refusal.** Once the options have been read, only `Options.mill` refuses them.
   claim if fails { cli.read<Options> failed _ or Options.mill failed _ }
 
-  serve(max_connections: none)
+  run(max_connections: none)
 }
 
-// With no `max_connections`, the server holds as many as the machine allows.
-fn serve(max_connections: Int?) {
+// Only tests set `max_connections`, so that a few connections can fill the server.
+fn run(max_connections: Int?) {
   options = cli.read<Options>("tempering")
-  address = options.listen
-  listening = listener.Options { ..talk.options, max_connections }
-  with Shared = Device(options.mill(), options.fixed_moisture),
-      Crowd = Connections(listening.effective_max_connections()) {
-    has_listened = listener.serve(
-      address.host,
-      address.port,
-      listening,
-      port => {
-        if options.min_dosing > 0 {
-          Log.line("warning: the stop button won't work, because --min-dosing is above 0")
-        }
-
-        Console.line("listening on {address.line_with_port(port)}")
-      },
-      connection => {
-        Crowd.add(connection.socket)
-        talk.handle_connection(edit connection)
-      },
-      talk.send_goodbye,
-      background: crowd.watch,
-    )
+  with Shared = Device(options.mill(), options.fixed_moisture) {
+    has_listened = crowd.serve(options.listen, max_connections, port => announce(options, port))
     if not has_listened { tasks.quit(1) }
   }
+}
+
+fn announce(options: Options, port: Int) {
+  if options.min_dosing > 0 {
+    Log.line("warning: the stop button won't work, because --min-dosing is above 0")
+  }
+
+  Console.line("listening on {options.listen.line_with_port(port)}")
 }

@@ -38,7 +38,7 @@ pub fn with_server(
 }
 
 fn main_with(max_connections: Int?) -> u8 {
-  serve(max_connections) catch _ { panic("the options are good") }
+  run(max_connections) catch _ { panic("the options are good") }
   0
 }
 

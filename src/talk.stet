@@ -2,7 +2,6 @@
 must not panic
 
 import net
-import tasks
 import server/listener { Connection }
 import ./frame
 import ./moisture
@@ -12,21 +11,6 @@ import ./rules
 // All connections share one mill. Each request is a single call, and no other task runs during a
 // call, so nobody sees a write half done, and all the values in a reply belong to one instant.
 pub shared port Shared = Device { answer }
-
-pub const options: listener.Options = listener.Options {
-  // A button may go unpressed for months. TCP keepalive drops a panel that has vanished.
-  idle_timeout: forever,
-  request_read_timeout: 10s,
-  write_timeout: 60s,
-  shutdown_timeout: 4s,
-  evict_when_full: :any_idle,
-  // There's no proxy, but this has the listener ignore addresses. Otherwise it keeps a silent
-  // connection from one address while it turns away a stop from a busier one.
-  behind_proxy: true,
-  queues_new_callers: false,  // One in that queue would hold a place before `Crowd` had counted it.
-  files_per_connection: 0,
-  limits: tasks.Limits { cpu: :per_slice(10s), memory: 1 << 20 },
-}
 
 pub fn handle_connection(edit connection: Connection) {
   // **The stream.** Each frame starts where the last one ended, and none is read after a bad header
